@@ -1,0 +1,133 @@
+// The redo journal, which makes an edit of many pages all or nothing.
+//
+// An edit writes the new versions of its pages to a draft. To commit, it adds an end mark, syncs
+// the draft and renames it to be the journal. A checkpoint then copies those pages into the page
+// file, and removes the journal. So a draft means nothing after a crash, and a journal is always
+// whole: one that isn't has been damaged, and is reported instead of dropped.
+import io
+import ./page { Damaged, PageNumber, blank_page, offset_of, page_size, seal, sealed_number }
+
+// The end mark is a page with a number that no real page has.
+const end_mark: PageNumber = 0xffff_ffff
+
+// A draft, or a committed journal.
+pub type Journal {
+  file: io.File,
+  positions: Map<PageNumber, u32>,  // where each page's latest version is in the file
+  old_page_count: u32,              // the size of the page file before this edit
+}
+
+fn draft_path(folder: Path) -> Path { "{folder}/glossary.draft" }
+pub fn journal_path(folder: Path) -> Path { "{folder}/glossary.journal" }
+
+// Begins a draft. Any earlier one has to have been discarded.
+pub fn start_draft(folder: Path, old_page_count: u32) -> Journal {
+  file = io.create_new(draft_path(folder), replacing: none)
+  Journal { file, positions: Map(), old_page_count }
+}
+
+pub fn discard_draft(folder: Path) { io.remove(draft_path(folder), durable: false) }
+
+// Seals a page and puts it in the draft, in place of any earlier version.
+pub fn Journal.write(edit self, number: PageNumber, edit page: [u8]) {
+  require page.size == page_size, number != end_mark
+
+  next = u32(@positions.size)
+  position = @positions.get_or_insert(number, next)
+  seal(edit page, number)
+  @file.write_at(offset_of(position), page)
+}
+
+// Reads a page's new version, or returns false if the edit didn't change that page.
+pub fn Journal.read(self, number: PageNumber, edit page: [u8]) -> Bool {
+  position = @positions.get(number) else return false
+  if read_sealed(@file, position, edit page) != number {
+    fail Damaged { problem: "the journal's copy of page {number} fails its checksum" }
+  }
+
+  true
+}
+
+// Reads the page at a position in a file. Returns its number, or none if it's cut short or damaged.
+pub fn read_sealed(file: io.File, position: u32, edit page: [u8]) -> PageNumber? {
+  require page.size == page_size
+
+  if file.read_at(offset_of(position), edit page) < page_size { return none }
+  sealed_number(page)
+}
+
+// Makes a draft the journal. The rename is the moment at which the edit happens.
+pub fn Journal.commit(take self, folder: Path) {
+  // The draft is on the disk, with nothing written after the sync, before it becomes the journal.
+  claim before io.rename(_, _, _) {
+    any io.File.sync(synced) returned _ { synced.name == old @file.name }
+  }
+
+  claim before io.File.write_at(_, _, _) { io.File.sync never called }
+  claim if succeeds { io.rename(durable: true) returned _ }
+
+  count = u32(@positions.size)
+  var mark = blank_page()
+  mark.store_le32(0, count)
+  mark.store_le32(4, @old_page_count)
+  seal(edit mark, end_mark)
+  @file.write_at(offset_of(count), mark)
+  @file.sync()
+  (take @file).close()
+  io.rename(draft_path(folder), journal_path(folder))
+}
+
+// Opens the committed journal, if there is one, and verifies all of it.
+pub fn open(folder: Path) -> Journal? {
+  file = io.open(journal_path(folder)) catch io.Error { reason: :missing, .. } { return none }
+  var positions = Map<PageNumber, u32>(), page = blank_page()
+  loop {
+    position = u32(positions.size)
+    number = read_sealed(file, position, edit page)
+      else fail Damaged { problem: "the journal is cut short or fails its checksum" }
+    if number == end_mark { break }
+    if positions.has(number) {
+      fail Damaged { problem: "the journal has page {number} twice" }
+    }
+
+    positions[number] = position
+  }
+
+  if Int(page.load_le32(0)) != positions.size {
+    fail Damaged { problem: "the journal's end mark doesn't match its pages" }
+  }
+
+  Journal { file, positions, old_page_count: page.load_le32(4) }
+}
+
+// Moves a committed edit into the page file, if there is one. It's safe to repeat after any
+// failure.
+pub fn checkpoint(folder: Path, pages: io.File) {
+  // The page file only changes while a whole journal is safely on the disk.
+  claim before io.File.resize(_, _) { open returned some(_) and io.sync(folder) returned _ }
+  claim before io.File.write_at(_, _, _) { open returned some(_) and io.sync(folder) returned _ }
+
+  // The journal is only removed once all that was written to the page file is on the disk.
+  claim before io.remove(_, _) {
+    any io.File.sync(synced) returned _ { synced.name == pages.name }
+  }
+
+  claim before io.remove(_, _) { io.File.write_at never failed }
+  claim after io.File.sync(_) returned _ { io.File.write_at never called }
+
+  committed = open(folder) else return
+
+  // Whoever renamed the journal may have been killed before its name was on the disk.
+  io.sync(folder)
+
+  // After a failed sync, blocks that were new to a file may never be saved, even if they're written
+  // again. Cutting them off first makes them new again.
+  pages.resize(offset_of(committed.old_page_count))
+  var page = blank_page()
+  for number in committed.positions.keys().sorted() {
+    if committed.read(number, edit page) { pages.write_at(offset_of(number), page) }
+  }
+
+  pages.sync()
+  io.remove(journal_path(folder))
+}

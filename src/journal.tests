@@ -1,0 +1,66 @@
+import system { FakeDisk }
+
+with Fs, Disk, FileInfo, FileControl = FakeDisk.new()
+
+fn page_of(byte: u8) -> List<u8> { List.filled(page_size, byte) }
+
+// Makes a page file of two pages, and a draft that changes the second and adds a third.
+fn draft_edit() -> Journal {
+  io.make_folders("g")
+  io.save("g/pages", page_of(1) + page_of(2))
+  var draft = start_draft("g", 2)
+  for (number, byte) in [(2, 8), (1, 6), (1, 7)] {
+    var page = page_of(u8(byte))
+    draft.write(u32(number), edit page)
+  }
+
+  draft
+}
+
+fn recover() { checkpoint("g", io.open_to_write("g/pages", create: false)) }
+fn first_bytes() -> List<u8> { io.read("g/pages").chunks(page_size).map(page => page[0]) }
+
+test "a draft reads back its latest version of a page, and changes nothing else" {
+  draft = draft_edit()
+  var page = blank_page()
+  expect draft.read(1, edit page) and page[0] == 7
+  expect not draft.read(0, edit page)
+
+  recover()
+  expect first_bytes() == [1, 2]
+}
+
+test "a checkpoint moves a committed edit into the page file" {
+  draft_edit().commit("g")
+  expect first_bytes() == [1, 2]
+
+  recover()
+  expect first_bytes() == [1, 7, 8]
+  expect io.list_names("g") == ["pages"]
+}
+
+test "a checkpoint that lost power is finished by the next one" {
+  draft_edit().commit("g")
+  Disk.power_loss_after = each(0..8)
+  recover() catch io.Error(_) {}
+  Disk.restart(each(0..10))
+
+  recover()
+  expect first_bytes() == [1, 7, 8]
+}
+
+test "a damaged journal is reported, and none of it is copied" {
+  draft_edit().commit("g")
+  var bytes = io.read("g/glossary.journal")
+  position = each(0..3) * page_size
+  match each(0..4) {
+    0 => bytes[position + 100] ^= 1
+    1 => bytes.truncate(position)
+    2 => bytes.truncate(position + 100)
+    else => bytes.remove_range(position, position + page_size)
+  }
+
+  io.save("g/glossary.journal", bytes)
+  expect recover() fails Damaged { .. }
+  expect first_bytes() == [1, 2]
+}

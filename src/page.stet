@@ -1,0 +1,60 @@
+// The unit of storage. A page is a payload, then its own number, then a checksum of both, so a page
+// that is torn, altered or written to the wrong place is noticed when it's read.
+import crc
+import system
+
+pub const page_size = 4096
+pub const payload_size = page_size - 8
+const number_at = payload_size
+const checksum_at = page_size - 4
+
+pub type PageNumber = u32
+
+// What was read from the disk can't be what the engine wrote.
+pub data Damaged { problem: Text }
+
+pub Damaged is Shown {
+  fn text(self) -> LogLine { "the glossary is damaged: {system.unquoted_line(@problem)}" }
+}
+
+pub fn blank_page() -> List<u8> {
+  claim result.size == page_size
+
+  List.filled(page_size, u8(0))
+}
+
+// Where the page at this position in a file begins.
+pub fn offset_of(position: u32) -> Int { Int(position) * page_size }
+
+// Stamps a page with its number and its checksum, just before it's written.
+pub fn seal(edit page: [u8], number: PageNumber) {
+  require page.size == page_size
+  claim page[..payload_size] == (old page)[..payload_size]
+
+  page.store_le32(number_at, number)
+  page.store_le32(checksum_at, crc.crc32c(0, page[..checksum_at]))
+}
+
+// Returns the number that a page was sealed with, or none if it has changed since.
+pub fn sealed_number(page: [u8]) -> PageNumber? {
+  require page.size == page_size
+
+  if page.load_le32(checksum_at) != crc.crc32c(0, page[..checksum_at]) { return none }
+  page.load_le32(number_at)
+}
+
+test "a sealed page gives its number back, until any byte changes" (
+  number: PageNumber,
+  position: u16,
+  change: u8,
+) {
+  var page = blank_page()
+  page[7] = 42
+  seal(edit page, number)
+  expect sealed_number(page) == number
+
+  page[Int(position) % page_size] ^= change
+  expect (sealed_number(page) is none) == (change != 0)
+}
+
+test "a page that was never written isn't sealed" { expect sealed_number(blank_page()) is none }
