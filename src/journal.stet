@@ -48,6 +48,12 @@ pub fn Journal.read(self, number: PageNumber, edit page: [u8]) -> Bool {
   true
 }
 
+// The size that the page file has once this edit is in it.
+pub fn Journal.page_count(self) -> u32 {
+  highest = @positions.keys().max() else return @old_page_count
+  max(@old_page_count, highest + 1)
+}
+
 // Reads the page at a position in a file. Returns its number, or none if it's cut short or damaged.
 pub fn read_sealed(file: io.File, position: u32, edit page: [u8]) -> PageNumber? {
   require page.size == page_size

@@ -1,0 +1,191 @@
+// A folder's pages, seen through a cache of bounded size and under a lock.
+//
+// An edit never writes to the page file. Changed pages stay in the cache, or spill to the journal's
+// draft when it's full, so an edit of any size is one commit. A reader writes nothing: if a crash
+// has left a journal, it reads through that, and the next edit finishes the checkpoint.
+import hint
+import io
+import system
+import ./journal { Journal }
+import ./page { Damaged, PageNumber, blank_page, page_size, seal }
+
+pub type CacheSize = Int where 1 <= it < 1 << 32  // in pages
+
+pub data Location { folder: Path, cache_pages: CacheSize }
+
+pub table FolderProblem | message: LogLine {
+  no_glossary           | "there's no glossary in that folder, so create one first"
+  already_exists        | "that folder already has a glossary"
+}
+
+pub FolderProblem is Shown {
+  fn text(self) -> LogLine { @message }
+}
+
+// What the cache knows about one page's worth of its memory.
+type Frame { number: PageNumber? = none, is_dirty: Bool = false, was_used: Bool = false }
+
+pub type Pager {
+  location: Location,
+  lock: io.Lock,
+  file: io.File,
+  journal: Journal?,  // an editor's draft, or the committed journal that a reader found
+  saved_page_count: u32,
+  frame_of: List<u32?>,  // for every page, the frame that holds it
+  frames: List<Frame> = [],
+  memory: List<u8> = [],  // the frames' bytes, end to end
+  clock_hand: Size = 0,
+}
+
+fn pages_path(folder: Path) -> Path { "{folder}/glossary.pages" }
+
+// Makes the folder if it's missing, and a page file in it that has these pages.
+pub fn create(folder: Path, take pages: List<List<u8>>) {
+  io.make_folders(folder)
+  _lock = io.lock("{folder}/")
+  if io.exists(journal.journal_path(folder)) { fail FolderProblem.already_exists }
+
+  for number in 0..pages.size { seal(edit pages[number], u32(number)) }
+  io.save_new(
+    pages_path(folder),
+    pages.flat_map(page => page),
+  ) catch io.Error { reason: :exists, .. } {
+    fail FolderProblem.already_exists
+  }
+}
+
+fn open_locked(folder: Path, is_edit: Bool) -> (io.Lock, io.File) {
+  {
+    lock = io.lock("{folder}/", shared: not is_edit)
+    path = pages_path(folder)
+    (lock, if is_edit { io.open_to_write(path, create: false) } else { io.open(path) })
+  } catch io.Error { reason: :missing, .. } {
+    fail FolderProblem.no_glossary
+  }
+}
+
+fn Pager.new(location: Location, take lock: io.Lock, take file: io.File) -> Pager {
+  committed = journal.open(location.folder)
+  count = if committed is some(found) { found.page_count() } else { whole_pages_in(file) }
+  frame_of = List<u32?>.filled(count, none)
+  Pager { location, lock, file, journal: committed, saved_page_count: count, frame_of }
+}
+
+fn whole_pages_in(file: io.File) -> u32 {
+  u32.of(file.size() / page_size) else fail Damaged { problem: "the page file is too long" }
+}
+
+// Opens the pages beside other readers. It waits for an edit that's under way.
+pub fn open_to_read(location: Location) -> Pager {
+  (lock, file) = open_locked(location.folder, is_edit: false)
+  Pager.new(location, lock, file)
+}
+
+// Runs `change` with the pages to itself, and commits what it wrote unless it fails.
+pub fn transact<T: Owned, E>(
+  location: Location,
+  change: fn(edit Pager) -> T fails E | Damaged | io.Error,
+) -> T {
+  (lock, file) = open_locked(location.folder, is_edit: true)
+  journal.checkpoint(location.folder, file)
+  journal.discard_draft(location.folder)
+
+  var pager = Pager.new(location, lock, file)
+  outcome = {
+    changed = change(edit pager)
+    pager.commit()
+    changed
+  } catch e {
+    // This only gives the space back early, since the next edit discards the draft too.
+    journal.discard_draft(location.folder) catch _ {}
+    fail e
+  }
+
+  journal.checkpoint(location.folder, pager.file) catch io.Error(e) {
+    Log.line("the edit is saved, but stays in the journal until the next one: {e}")
+  }
+
+  outcome
+}
+
+fn Pager.commit(edit self) {
+  for frame in 0..@frames.size { @spill(frame) }
+  if @journal.take() is some(draft) { draft.commit(@location.folder) }
+}
+
+pub fn Pager.page_count(self) -> Size { @frame_of.size }
+
+pub inline fn Pager.read<T: Owned>(edit self, number: PageNumber, look: fn([u8]) -> T) -> T {
+  start = @frame_with(number) * page_size
+  look(@memory[start..start + page_size])
+}
+
+// Lets `change` edit a page. That's only saved inside `transact`.
+pub inline fn Pager.write(edit self, number: PageNumber, change: fn(edit [u8])) {
+  frame = @frame_with(number)
+  @frames[frame].is_dirty = true
+  start = frame * page_size
+  change(edit @memory[start..start + page_size])
+}
+
+// Adds a page of zeros at the end.
+pub fn Pager.add_page(edit self) {
+  frame = @vacate_frame()
+  start = frame * page_size
+  @memory[start..start + page_size].fill(0)
+  @frames[frame] = Frame { number: u32(@frame_of.size), is_dirty: true }
+  @frame_of.push(u32(frame))
+}
+
+inline fn Pager.frame_with(edit self, number: PageNumber) -> Int {
+  frame = @frame_of[number] else @load(number)
+  @frames[frame].was_used = true
+  frame
+}
+
+fn Pager.load(edit self, number: PageNumber) -> u32 {
+  hint.no_inline()
+  frame = @vacate_frame()
+  start = frame * page_size
+  edit page = @memory[start..start + page_size]
+  is_in_journal = @journal is some(newer) and newer.read(number, edit page)
+  if not is_in_journal and journal.read_sealed(@file, number, edit page) != number {
+    fail Damaged { problem: "page {number} fails its checksum" }
+  }
+
+  @frames[frame] = Frame { number }
+  @frame_of[number] = u32(frame)
+  u32(frame)
+}
+
+// Returns a frame that holds no page. Once the cache is full, the clock algorithm picks a page that
+// hasn't been used lately to give way.
+fn Pager.vacate_frame(edit self) -> Int {
+  if @frames.size < @location.cache_pages {
+    @frames.push(Frame {})
+    @memory.grow_by(page_size, 0)
+    return @frames.size - 1
+  }
+
+  while replace(edit @frames[@clock_hand].was_used, false) { @advance_clock() }
+  frame = @clock_hand
+  @advance_clock()
+  @spill(frame)
+  if @frames[frame].number.take() is some(number) { @frame_of[number] = none }
+  frame
+}
+
+fn Pager.advance_clock(edit self) { @clock_hand = (@clock_hand + 1) % @frames.size }
+
+// Writes a frame's page to the draft, if it has changed.
+fn Pager.spill(edit self, frame: Int) {
+  Frame { number: some(number), is_dirty: true, .. } = @frames[frame] else return
+  if @journal is none {
+    @journal = journal.start_draft(@location.folder, @saved_page_count)
+  }
+
+  edit draft = @journal else panic("the draft was just started")
+  start = frame * page_size
+  draft.write(number, edit @memory[start..start + page_size])
+  @frames[frame].is_dirty = false
+}

@@ -1,0 +1,103 @@
+import system { FakeDisk }
+
+with Fs, Disk, FileInfo, FileControl = FakeDisk.new()
+
+type SmallCache = Int where 1 <= it <= 4
+type Step = set(page: u8, value: u8) | grow | get(page: u8)
+data Transaction { steps: List<Step>, gives_up: Bool }
+type GaveUp {}
+
+fn location(cache_pages: CacheSize = 2) -> Location { Location { folder: "g", cache_pages } }
+
+fn first_bytes() -> List<u8> {
+  var pager = open_to_read(location())
+  List.filled_by(pager.page_count(), number => pager.read(u32(number), page => page[0]))
+}
+
+// Sets the first byte of four pages, and adds those that are missing.
+fn set_four_pages(value: u8) {
+  transact(
+    location(),
+    (edit pager) => for number in 0..4 {
+      if number == pager.page_count() { pager.add_page() }
+      pager.write(u32(number), (edit page) => page[0] = value)
+    },
+  )
+}
+
+test "pages act like a list, and an edit that gives up leaves no trace" (
+  cache_pages: SmallCache,
+  transactions: List<Transaction>,
+) {
+  create("g", [blank_page()])
+  var saved: List<u8> = [0]
+  for transaction in transactions {
+    var model = copy saved
+    transact(location(cache_pages), (edit pager) => {
+      for step in transaction.steps {
+        match step {
+          :set(page, value) => {
+            pager.write(u32(page % model.size), (edit bytes) => bytes[0] = value)
+            model[page % model.size] = value
+          }
+          :grow => {
+            pager.add_page()
+            model.push(0)
+          }
+          :get(page) =>
+            expect pager.read(u32(page % model.size), bytes => bytes[0]) == model[page % model.size]
+        }
+      }
+
+      expect pager.frames.size <= cache_pages
+      if transaction.gives_up { fail GaveUp {} }
+    }) catch GaveUp(_) {}
+
+    if not transaction.gives_up { saved = model }
+    expect first_bytes() == saved
+    expect io.list_names("g") == ["glossary.pages"]
+  }
+}
+
+test "an edit that loses power is all or nothing, and lasts if it succeeded" {
+  create("g", [blank_page(), blank_page()])
+  Disk.power_loss_after = each(0..24)
+  succeeded = {
+    set_four_pages(7)
+    true
+  } catch io.Error(_) {
+    false
+  }
+
+  Disk.restart(each(0..6))
+  seen = first_bytes()
+  expect seen == [7, 7, 7, 7] or (not succeeded and seen == [0, 0])
+
+  transact(location(), (edit _pager) => {})
+  expect first_bytes() == seen
+  expect io.list_names("g") == ["glossary.pages"]
+}
+
+test "a page that's altered, or in another's place, is reported" {
+  create("g", [blank_page(), blank_page()])
+  var bytes = io.read("g/glossary.pages")
+  if each(false, true) {
+    bytes[page_size + 9] ^= 4
+  } else {
+    bytes.copy_items(0, page_size, page_size)
+  }
+
+  io.save("g/glossary.pages", bytes)
+
+  expect first_bytes() fails Damaged { problem: "page 1 fails its checksum" }
+}
+
+test "a glossary is only made on request, and never over another" {
+  expect first_bytes() fails FolderProblem.no_glossary
+  expect set_four_pages(1) fails FolderProblem.no_glossary
+
+  create("g", [blank_page()])
+  set_four_pages(1)
+  expect create("g", [blank_page()]) fails FolderProblem.already_exists
+  expect first_bytes() == [1, 1, 1, 1]
+}
