@@ -81,36 +81,32 @@ pub fn open_to_read(location: Location) -> Pager {
   Pager.new(location, lock, file)
 }
 
-// Runs `change` with the pages to itself, and commits what it wrote unless it fails.
-pub fn transact<T: Owned, E>(
-  location: Location,
-  change: fn(edit Pager) -> T fails E | Damaged | io.Error,
-) -> T {
+// Opens the pages for one edit, once nobody else is using them, and recovers from any crash.
+pub fn open_to_edit(location: Location) -> Pager {
   (lock, file) = open_locked(location.folder, is_edit: true)
   journal.checkpoint(location.folder, file)
   journal.discard_draft(location.folder)
+  Pager.new(location, lock, file)
+}
 
-  var pager = Pager.new(location, lock, file)
-  outcome = {
-    changed = change(edit pager)
-    pager.commit()
-    changed
+// Saves all that was written. If that fails, either all of it is saved or none is.
+pub fn Pager.commit(take self) {
+  {
+    for frame in 0..@frames.size { @spill(frame) }
+    if @journal.take() is some(draft) { draft.commit(@location.folder) }
   } catch e {
-    // This only gives the space back early, since the next edit discards the draft too.
-    journal.discard_draft(location.folder) catch _ {}
+    @abandon()
     fail e
   }
 
-  journal.checkpoint(location.folder, pager.file) catch io.Error(e) {
+  journal.checkpoint(@location.folder, @file) catch io.Error(e) {
     Log.line("the edit is saved, but stays in the journal until the next one: {e}")
   }
-
-  outcome
 }
 
-fn Pager.commit(edit self) {
-  for frame in 0..@frames.size { @spill(frame) }
-  if @journal.take() is some(draft) { draft.commit(@location.folder) }
+// Gives up an edit. This only frees the draft's space early, since the next edit discards it too.
+pub fn Pager.abandon(take self) {
+  journal.discard_draft(@location.folder) catch _ {}
 }
 
 pub fn Pager.page_count(self) -> Size { @frame_of.size }
@@ -120,7 +116,7 @@ pub inline fn Pager.read<T: Owned>(edit self, number: PageNumber, look: fn([u8])
   look(@memory[start..start + page_size])
 }
 
-// Lets `change` edit a page. That's only saved inside `transact`.
+// Lets `change` edit a page. Nothing is saved before `commit`.
 pub inline fn Pager.write(edit self, number: PageNumber, change: fn(edit [u8])) {
   frame = @frame_with(number)
   @frames[frame].is_dirty = true

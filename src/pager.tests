@@ -5,7 +5,6 @@ with Fs, Disk, FileInfo, FileControl = FakeDisk.new()
 type SmallCache = Int where 1 <= it <= 4
 type Step = set(page: u8, value: u8) | grow | get(page: u8)
 data Transaction { steps: List<Step>, gives_up: Bool }
-type GaveUp {}
 
 fn location(cache_pages: CacheSize = 2) -> Location { Location { folder: "g", cache_pages } }
 
@@ -16,13 +15,13 @@ fn first_bytes() -> List<u8> {
 
 // Sets the first byte of four pages, and adds those that are missing.
 fn set_four_pages(value: u8) {
-  transact(
-    location(),
-    (edit pager) => for number in 0..4 {
-      if number == pager.page_count() { pager.add_page() }
-      pager.write(u32(number), (edit page) => page[0] = value)
-    },
-  )
+  var pager = open_to_edit(location())
+  for number in 0..4 {
+    if number == pager.page_count() { pager.add_page() }
+    pager.write(u32(number), (edit page) => page[0] = value)
+  }
+
+  pager.commit()
 }
 
 test "pages act like a list, and an edit that gives up leaves no trace" (
@@ -32,28 +31,30 @@ test "pages act like a list, and an edit that gives up leaves no trace" (
   create("g", [blank_page()])
   var saved: List<u8> = [0]
   for transaction in transactions {
-    var model = copy saved
-    transact(location(cache_pages), (edit pager) => {
-      for step in transaction.steps {
-        match step {
-          :set(page, value) => {
-            pager.write(u32(page % model.size), (edit bytes) => bytes[0] = value)
-            model[page % model.size] = value
-          }
-          :grow => {
-            pager.add_page()
-            model.push(0)
-          }
-          :get(page) =>
-            expect pager.read(u32(page % model.size), bytes => bytes[0]) == model[page % model.size]
+    var model = copy saved, pager = open_to_edit(location(cache_pages))
+    for step in transaction.steps {
+      match step {
+        :set(page, value) => {
+          pager.write(u32(page % model.size), (edit bytes) => bytes[0] = value)
+          model[page % model.size] = value
         }
+        :grow => {
+          pager.add_page()
+          model.push(0)
+        }
+        :get(page) =>
+          expect pager.read(u32(page % model.size), bytes => bytes[0]) == model[page % model.size]
       }
+    }
 
-      expect pager.frames.size <= cache_pages
-      if transaction.gives_up { fail GaveUp {} }
-    }) catch GaveUp(_) {}
+    expect pager.frames.size <= cache_pages
+    if transaction.gives_up {
+      pager.abandon()
+    } else {
+      pager.commit()
+      saved = model
+    }
 
-    if not transaction.gives_up { saved = model }
     expect first_bytes() == saved
     expect io.list_names("g") == ["glossary.pages"]
   }
@@ -73,7 +74,7 @@ test "an edit that loses power is all or nothing, and lasts if it succeeded" {
   seen = first_bytes()
   expect seen == [7, 7, 7, 7] or (not succeeded and seen == [0, 0])
 
-  transact(location(), (edit _pager) => {})
+  open_to_edit(location()).commit()
   expect first_bytes() == seen
   expect io.list_names("g") == ["glossary.pages"]
 }
