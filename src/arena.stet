@@ -1,0 +1,141 @@
+// The nodes, by id, in the pager's pages. Page 0 is a header, and the rest are rows of slots.
+import bytes { Bytes }
+import io
+import ./node { Node, NodeId, Slot, root, slot_size }
+import ./page { Damaged, PageNumber, blank_page, payload_size }
+import ./pager { Location, Pager }
+
+const slots_per_page = payload_size / slot_size
+const magic = "glossary 1\n"  // The number is the version of the pages' layout.
+
+pub data Header {
+  term_count: u32 = 0,
+  node_count: u32 = 1,  // with the root
+  slot_count: u32 = 1,  // the highest id that was ever used
+  first_free: NodeId? = none,
+}
+
+Header is Bytes { is_saved = true }
+
+pub data Full {}
+
+pub Full is Shown {
+  fn text(self) -> LogLine { "the glossary has as many nodes as 32 bits can number" }
+}
+
+pub type Arena { pager: Pager, pub header: Header }
+
+inline fn page_of(id: NodeId) -> PageNumber { 1 + (id - 1) / slots_per_page }
+inline fn start_of(id: NodeId) -> Int { Int((id - 1) % slots_per_page) * slot_size }
+
+// Different nodes never share a byte, and none runs into the header or a page's checksum.
+pub proof fn slots_are_apart(a: NodeId, b: NodeId) {
+  claim page_of(a) > 0 and 0 <= start_of(a) <= payload_size - slot_size
+  claim if a != b and page_of(a) == page_of(b) { (start_of(a) - start_of(b)).abs() >= slot_size }
+}
+
+fn write_header(header: Header, edit page: [u8]) {
+  encoded = concat([magic, bytes.encode(header)])
+  page[..payload_size].fill(0)
+  page[..encoded.size].copy_from(encoded)
+}
+
+fn read_header(page: [u8]) -> Header? {
+  var at = 0
+  bytes.try_decode_at<Header>(try page[..payload_size].strip_prefix(magic), edit at)
+}
+
+// Makes an empty glossary, which has just the root.
+pub fn create(folder: Path) {
+  var header_page = blank_page(), root_page = blank_page()
+  write_header(Header {}, edit header_page)
+  node.encode(:used(Node {}), edit root_page[start_of(root)..][..slot_size])
+  pager.create(folder, [header_page, root_page])
+}
+
+fn Arena.new(take pages: Pager) -> Arena {
+  if pages.page_count() == 0 { fail Damaged { problem: "the page file is empty" } }
+  header = pages.read(0, read_header)
+    else fail Damaged { problem: "its header isn't one that this version can read" }
+  last = NodeId.of(header.slot_count) else fail Damaged { problem: "it has no root" }
+  if pages.page_count() != page_of(last) + 1 {
+    fail Damaged {
+      problem: "it has {pages.page_count()} pages, and should have {page_of(last) + 1}",
+    }
+  }
+
+  Arena { pager: pages, header }
+}
+
+pub fn open_to_read(location: Location) -> Arena { Arena.new(pager.open_to_read(location)) }
+
+// Runs `change` with the glossary to itself, and makes one commit of it unless it fails.
+pub fn transact<E>(location: Location, change: fn(edit Arena) fails E | Damaged | io.Error) {
+  var arena = Arena.new(pager.open_to_edit(location))
+  before = arena.header
+  {
+    change(edit arena)
+    if arena.header != before {
+      arena.pager.write(0, (edit page) => write_header(arena.header, edit page))
+    }
+  } catch e {
+    (take arena.pager).abandon()
+    fail e
+  }
+
+  (take arena.pager).commit()
+}
+
+pub fn Arena.page_count(self) -> Size { @pager.page_count() }
+
+pub inline fn Arena.slot(edit self, id: NodeId) -> Slot {
+  if id > @header.slot_count { fail no_such_node(id) }
+  @pager.read(page_of(id), page => node.decode(page[start_of(id)..][..slot_size]))
+}
+
+inline fn Arena.put(edit self, id: NodeId, slot: Slot) {
+  @pager.write(
+    page_of(id),
+    (edit page) => node.encode(slot, edit page[start_of(id)..][..slot_size]),
+  )
+}
+
+fn no_such_node(id: NodeId) -> Damaged {
+  Damaged { problem: "a link leads to node {id}, which doesn't exist" }
+}
+
+pub inline fn Arena.get(edit self, id: NodeId) -> Node {
+  :used(found) = @slot(id) else fail no_such_node(id)
+  found
+}
+
+pub inline fn Arena.update(edit self, id: NodeId, change: fn(edit Node)) {
+  var changed = @get(id)
+  change(edit changed)
+  @put(id, :used(changed))
+}
+
+// Stores a new node, in a freed slot if there is one.
+pub fn Arena.allocate(edit self, new: Node) -> NodeId {
+  id = if @header.first_free is some(free) {
+    :free(next) = @slot(free) else fail Damaged { problem: "node {free} is both free and in use" }
+    @header.first_free = next
+    free
+  } else {
+    @header.slot_count = @header.slot_count.checked_add(1) else fail Full {}
+    if page_of(@header.slot_count) == @pager.page_count() { @pager.add_page() }
+    @header.slot_count
+  }
+
+  @put(id, :used(new))
+  @header.node_count += 1
+  id
+}
+
+pub fn Arena.free(edit self, id: NodeId) {
+  require id != root
+
+  @put(id, :free(@header.first_free))
+  @header.first_free = id
+  @header.node_count -= 1
+}
