@@ -1,8 +1,11 @@
 // The command that drives the engine.
 import cli
 import io
+import system
 import ./arena
+import ./edits { Term }
 import ./pager { CacheSize, Location }
+import ./tree
 
 // Keeps a glossary in a folder, and finds its terms in scripts.
 data Options {
@@ -12,11 +15,64 @@ data Options {
 }
 
 type Command =
-  | create  // make an empty glossary
-  | stats   // print the glossary's size
+  | create                            // make an empty glossary
+  | add(terms: List<Term>, TermFile)  // add terms, in one commit
+  | list                              // print every term
+  | stats                             // print the glossary's size
+
+data TermFile {
+  // also take a term from each line of this file, or of standard input for -
+  file: cli.FileOrDash?,
+}
 
 Options is cli.Cli {
   folder as "FOLDER", cache_pages as "--cache-pages N", command as "COMMAND"
+}
+
+TermFile is cli.Cli { file as "--from FILE" }
+
+// The command line or its input is wrong, so nothing was done.
+data BadInput { problem: Text }
+
+// Reads all the terms before the glossary is locked, so they can be piped from another command on
+// it.
+fn gather_terms(named: [Term], more: TermFile) -> List<Term> {
+  var terms = copy named
+  file = more.file else {
+    if terms.is_empty() {
+      fail BadInput { problem: "name some terms, or a file with --from" }
+    }
+
+    return terms
+  }
+
+  var line_number = 0
+  io.reader_or_stdin(file.path()).each_line(line => {
+    line_number += 1
+    text = line.utf8() else fail BadInput { problem: "line {line_number} isn't UTF-8" }
+    if not text.is_blank() {
+      terms.push(Term.of(text)
+        else fail BadInput { problem: "line {line_number} has a carriage return inside it" })
+    }
+  })
+
+  terms
+}
+
+fn add_terms(location: Location, terms: [Term]) {
+  var tally = edits.Tally {}
+  arena.transact(location, (edit nodes) => tally = edits.add(edit nodes, terms))
+  Console.print(
+    "terms added {tally.terms}, already there {terms.size - tally.terms}, nodes made {tally.nodes}"
+  )
+}
+
+fn list_terms(location: Location) {
+  var nodes = arena.open_to_read(location)
+  io.with_stdout(print => tree.each_term(edit nodes, term => {
+    print(term)
+    print("\n")
+  }))
 }
 
 fn print_stats(location: Location) {
@@ -32,12 +88,20 @@ fn run(options: Options) {
   location = Location { folder: options.folder.path(), cache_pages: options.cache_pages }
   match options.command {
     :create => arena.create(location.folder)
+    :add(terms, more) => add_terms(location, gather_terms(terms, more))
+    :list => list_terms(location)
     :stats => print_stats(location)
   }
 }
 
 fn main() -> u8 {
   options = cli.read<Options>("glossary") catch e { return cli.report(e) }
-  run(options) catch e { return io.report(1, "glossary: {e}") }
+  run(options) catch e {
+    return match e {
+      BadInput(bad) => io.report(2, "glossary: {system.unquoted_line(bad.problem)}")
+      else => io.report(1, "glossary: {e}")
+    }
+  }
+
   0
 }

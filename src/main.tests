@@ -1,5 +1,5 @@
 // These tests run the real main on a simulated machine.
-import server/scenarios { CommandResult, check_all_or_nothing, run_command }
+import server/scenarios { CommandResult, check_all_or_nothing, run_command, write_file }
 
 // Runs a test's commands on a machine that has an empty glossary in the folder g.
 fn with_glossary(scene: fn()) {
@@ -28,4 +28,31 @@ test "a glossary is created once, and begins empty" with scenarios {
 
 test "whatever fails, a glossary is created whole or not at all" with scenarios {
   with_glossary(() => check_all_or_nothing("new create", reads: ["new stats"]))
+}
+
+test "terms come from the command line, a file or standard input" with scenarios {
+  with_glossary(() => {
+    expect run_command("g add she he he").stdout
+      .starts_with("terms added 2, already there 1, nodes made 5")
+
+    write_file("terms", "\u{feff}hers\r\n\r\n  \nMana Potion\n魔法")
+    expect run_command("g add his --from terms").stdout
+      .starts_with("terms added 4, already there 0")
+    expect run_command("g add --from -", input: "he\n-ish \n").exit_code == 0
+    expect run_command("g list") == prints("-ish \nMana Potion\nhe\nhers\nhis\nshe\n魔法\n")
+  })
+}
+
+test "one bad term refuses the whole edit" with scenarios {
+  with_glossary(() => {
+    expect run_command("g add") == refused(2, "name some terms, or a file with --from")
+    expect run_command("g add ok ''").exit_code == 2
+    expect run_command("g add ok 'two\nlines'").exit_code == 2
+    expect run_command("g add --from -", input: concat(["ok\n", [0xff]]))
+      == refused(2, "line 2 isn't UTF-8")
+    expect run_command("g add --from -", input: "ok\na\rb\n")
+      == refused(2, "line 2 has a carriage return inside it")
+    expect run_command("g add ok --from missing").exit_code == 1
+    expect run_command("g list") == prints("")
+  })
 }

@@ -1,0 +1,89 @@
+// The letter tree: which node is whose child.
+//
+// A node's children form a digital search tree. To find a letter, start at the first child, and go
+// to the zero or the one sibling by each bit of the letter in turn. So a node has a fixed size, and
+// a child is found in at most nine reads, however many there are.
+import ./arena { Arena }
+import ./node { Node, NodeId, root }
+import ./page { Damaged }
+
+// A node as it was when it was read.
+pub data Entry { id: NodeId, node: Node }
+
+// The link that a child hangs from.
+type Hook = first_child(NodeId) | zero_sibling(NodeId) | one_sibling(NodeId)
+
+const max_levels = 9  // Eight bits tell any two letters apart.
+
+pub inline fn entry(edit arena: Arena, id: NodeId) -> Entry { Entry { id, node: arena.get(id) } }
+
+fn tangled(parent: NodeId) -> Damaged {
+  Damaged { problem: "the children of node {parent} are tangled" }
+}
+
+// Returns the hook where the child with this letter belongs, and the child if it's there.
+inline fn locate(edit arena: Arena, parent: Entry, letter: u8) -> (Hook, Entry?) {
+  var hook = Hook.first_child(parent.id), next = parent.node.first_child, bits = letter
+  for _ in 0..max_levels {
+    id = next else return (hook, none)
+    found = entry(edit arena, id)
+    if found.node.letter == letter { return (hook, found) }
+
+    is_zero = (bits & 1) == 0
+    hook = if is_zero { :zero_sibling(id) } else { :one_sibling(id) }
+    next = if is_zero { found.node.zero_sibling } else { found.node.one_sibling }
+    bits >>= 1
+  }
+
+  fail tangled(parent.id)
+}
+
+pub inline fn child(edit arena: Arena, parent: Entry, letter: u8) -> Entry? {
+  locate(edit arena, parent, letter).1
+}
+
+fn hang(edit arena: Arena, hook: Hook, id: NodeId?) {
+  match hook {
+    :first_child(owner) => arena.update(owner, (edit node) => node.first_child = id)
+    :zero_sibling(owner) => arena.update(owner, (edit node) => node.zero_sibling = id)
+    :one_sibling(owner) => arena.update(owner, (edit node) => node.one_sibling = id)
+  }
+}
+
+// Gives a node a child for a letter that it has none for.
+pub fn add_child(edit arena: Arena, parent: Entry, letter: u8) -> NodeId {
+  (hook, none) = locate(edit arena, parent, letter) else panic("the child is there already")
+  id = arena.allocate(Node { letter, depth: parent.node.depth + 1 })
+  hang(edit arena, hook, id)
+  id
+}
+
+// Returns a node's children, in the order of their letters.
+pub fn children(edit arena: Arena, parent: Entry) -> List<Entry> {
+  first = parent.node.first_child else return []
+  var found: List<Entry> = [entry(edit arena, first)], done = 0
+  while done < found.size {
+    node = found[done].node
+    if found.size > 256 or node.depth != Int(parent.node.depth) + 1 { fail tangled(parent.id) }
+    if node.zero_sibling is some(id) { found.push(entry(edit arena, id)) }
+    if node.one_sibling is some(id) { found.push(entry(edit arena, id)) }
+    done += 1
+  }
+
+  found.sort_by(each => each.node.letter)
+  found
+}
+
+// Passes each term to `visit`, in the order of their bytes.
+pub fn each_term<E>(edit arena: Arena, visit: fn([u8]) fails E) {
+  var pending: List<Entry> = [entry(edit arena, root)], letters = List<u8>()
+  while pending.pop() is some(next) {
+    if next.node.depth > 0 {
+      letters.truncate(next.node.depth - 1)
+      letters.push(next.node.letter)
+    }
+
+    if next.node.is_term { visit(letters) }
+    for below in reverse children(edit arena, next) { pending.push(below) }
+  }
+}
