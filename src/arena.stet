@@ -13,6 +13,7 @@ pub data Header {
   node_count: u32 = 1,  // with the root
   slot_count: u32 = 1,  // the highest id that was ever used
   first_free: NodeId? = none,
+  root_followers: Map<u8, NodeId> = Map(),  // the first with each letter
 }
 
 Header is Bytes { is_saved = true }

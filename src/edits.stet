@@ -1,5 +1,6 @@
 // Adding and removing terms.
 import ./arena { Arena }
+import ./links
 import ./node { root }
 import ./tree
 
@@ -9,7 +10,7 @@ pub type Term = Text
     "can't be empty or have a line break"
 
 // How much an edit changed.
-pub data Tally { terms: Int = 0, nodes: Int = 0 }
+pub data Tally { terms: Int = 0, nodes: Int = 0, redirected: Int = 0 }
 
 // Adds the terms that aren't there yet.
 pub fn add(edit arena: Arena, terms: [Term]) -> Tally {
@@ -24,12 +25,14 @@ fn add_one(edit arena: Arena, term: Term, edit tally: Tally) {
     at = tree.child(edit arena, at, letter) else {
       id = tree.add_child(edit arena, at, letter)
       tally.nodes += 1
+      tally.redirected += links.link_in(edit arena, at.id, id)
       tree.entry(edit arena, id)
     }
   }
 
   if at.node.is_term { return }
   arena.update(at.id, (edit node) => node.is_term = true)
+  links.spread_term(edit arena, at.id)
   arena.header.term_count += 1
   tally.terms += 1
 }

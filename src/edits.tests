@@ -1,6 +1,7 @@
 import system { FakeDisk }
 import ./arena
 import ./model { Word }
+import ./node { NodeId }
 import ./pager { Location }
 import ./tree { Entry }
 
@@ -33,6 +34,29 @@ fn expect_holds(edit nodes: Arena, terms: Set<Text>) {
   needed = model.beginnings(terms)
   found = nodes_by_string(edit nodes)
   expect Set.of(found.keys()) == needed and nodes.header.node_count == needed.size
+
+  var followers = Map<NodeId, Set<NodeId>>()
+  for string, entry in found {
+    if string.is_empty() { continue }
+    fallback =
+      model.longest_ending(string, ending => needed.has(ending)) else panic("the root is one")
+    expect entry.node.fallback == found[fallback].id
+    followers.get_or_insert(entry.node.fallback, Set()).add(entry.id)
+
+    term = model.longest_ending(string, ending => ending.utf8() is some(text) and terms.has(text))
+    expect entry.node.shorter_term == term.map(ending => found[ending].id)
+  }
+
+  for _, entry in found {
+    firsts: List<NodeId?> = if entry.id == root {
+      nodes.header.root_followers.map((_, id) => some(id))
+    } else {
+      [entry.node.first_follower]
+    }
+
+    linked = firsts.flat_map(first => links.followers_from(edit nodes, first))
+    expect linked.sorted() == (followers.get(entry.id) else Set()).keys().sorted()
+  }
 }
 
 test "after each edit, the saved glossary is the one that its terms call for" (edits: List<Edit>) {
@@ -53,4 +77,15 @@ test "after each edit, the saved glossary is the one that its terms call for" (e
     var saved = arena.open_to_read(location())
     expect_holds(edit saved, terms)
   }
+}
+
+test "a new term redirects only the links for which it's a longer ending" {
+  arena.create("g")
+  arena.transact(location(), (edit nodes) => {
+    expect add(edit nodes, ["she", "ashes"]) == Tally { terms: 2, nodes: 8, redirected: 0 }
+
+    // "sh" and "she" get new fallbacks. "ash" and "ashe" keep those two, which are longer.
+    expect add(edit nodes, ["he"]) == Tally { terms: 1, nodes: 2, redirected: 2 }
+    expect_holds(edit nodes, Set.of(["she", "ashes", "he"]))
+  })
 }

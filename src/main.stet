@@ -63,7 +63,7 @@ fn add_terms(location: Location, terms: [Term]) {
   var tally = edits.Tally {}
   arena.transact(location, (edit nodes) => tally = edits.add(edit nodes, terms))
   Console.print(
-    "terms added {tally.terms}, already there {terms.size - tally.terms}, nodes made {tally.nodes}"
+    "terms added {tally.terms}, already there {terms.size - tally.terms}, nodes made {tally.nodes}, links redirected {tally.redirected}"
   )
 }
 

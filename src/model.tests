@@ -22,3 +22,12 @@ pub fn beginnings(terms: Set<Text>) -> Set<List<u8>> {
 
   found
 }
+
+// The longest ending of a string, other than all of it, that passes a test.
+pub fn longest_ending(string: [u8], is_valid: fn([u8]) -> Bool) -> List<u8>? {
+  for start in 1..=string.size {
+    if is_valid(string[start..]) { return copy string[start..] }
+  }
+
+  none
+}

@@ -1,0 +1,161 @@
+// The fallback links, and their repair when the tree changes.
+//
+// The fallbacks form a second tree, in which the nodes below a node are exactly those whose strings
+// end with its string. Each repair walks only that part of it, by the reverse links.
+import ./arena { Arena }
+import ./node { NodeId, root }
+import ./page { Damaged }
+import ./tree { Entry, entry }
+
+// Returns the node for the longest ending of this node's string and one more letter.
+pub inline fn advance(edit arena: Arena, from: Entry, letter: u8) -> Entry {
+  var at = from
+  loop {
+    if tree.child(edit arena, at, letter) is some(next) { return next }
+    if at.id == root { return at }
+    at = ending(edit arena, at, at.node.fallback)
+  }
+}
+
+// Follows a link to a shorter ending. Testing the depth keeps a damaged link from making a loop.
+pub inline fn ending(edit arena: Arena, from: Entry, link: NodeId) -> Entry {
+  found = entry(edit arena, link)
+  if found.node.depth >= from.node.depth {
+    fail Damaged { problem: "a link from node {from.id} doesn't lead to a shorter ending" }
+  }
+
+  found
+}
+
+// Returns the fallback that this node's child for a letter should have.
+pub fn fallback_for_child(edit arena: Arena, parent: Entry, letter: u8) -> Entry {
+  if parent.id == root { return parent }
+  advance(edit arena, ending(edit arena, parent, parent.node.fallback), letter)
+}
+
+// The longest term that a node's string ends with, which may be all of it.
+pub fn longest_term(of: Entry) -> NodeId? {
+  if of.node.is_term { of.id } else { of.node.shorter_term }
+}
+
+// Gives a new leaf its own links, and redirects those for which it's now the longest ending.
+// Returns how many it redirected.
+pub fn link_in(edit arena: Arena, parent_id: NodeId, id: NodeId) -> Size {
+  parent = entry(edit arena, parent_id)
+  letter = arena.get(id).letter
+  fallback = fallback_for_child(edit arena, parent, letter)
+  affected = nodes_to_redirect(edit arena, parent, letter)
+
+  arena.update(id, (edit node) => node.shorter_term = longest_term(fallback))
+  follow(edit arena, id, fallback.id)
+
+  // The leaf isn't a term yet, so nobody's shorter term changes.
+  for each in affected { redirect(edit arena, each, id) }
+  affected.size
+}
+
+// Finds the nodes that should fall back to a node's new child. Each is a child, by the same letter,
+// of a node that ends with the parent's string. Below such a node the search can stop, since those
+// have its child as a longer ending.
+fn nodes_to_redirect(edit arena: Arena, parent: Entry, letter: u8) -> List<NodeId> {
+  if parent.id == root {
+    return followers_from(edit arena, arena.header.root_followers.get(letter))
+  }
+
+  var affected = List<NodeId>()
+  walk(edit arena, parent.node.first_follower, (edit nodes, follower) => {
+    found = tree.child(edit nodes, follower, letter) else return true
+    affected.push(found.id)
+    false
+  })
+
+  affected
+}
+
+// Tells the nodes that end with this one's string that it has become a term, or has stopped being
+// one.
+pub fn spread_term(edit arena: Arena, id: NodeId) {
+  changed = entry(edit arena, id)
+  longest = longest_term(changed)
+  walk(edit arena, changed.node.first_follower, (edit nodes, follower) => {
+    nodes.update(follower.id, (edit node) => node.shorter_term = longest)
+    not follower.node.is_term
+  })
+}
+
+// Visits a list of followers, and the followers of each one for which `visit` returns true.
+pub fn walk<E>(edit arena: Arena, first: NodeId?, visit: fn(edit Arena, Entry) -> Bool fails E) {
+  var next = first, postponed = List<NodeId>(), visited = 0
+  while (next else postponed.pop()) is some(id) {
+    visited += 1
+    if visited >= arena.header.node_count {
+      fail Damaged { problem: "the reverse links form a loop" }
+    }
+
+    follower = entry(edit arena, id)
+    next = follower.node.next_follower
+    if visit(edit arena, follower) and follower.node.first_follower is some(below) {
+      if next is some(later) { postponed.push(later) }
+      next = below
+    }
+  }
+}
+
+// Returns the nodes in one list of followers.
+pub fn followers_from(edit arena: Arena, first: NodeId?) -> List<NodeId> {
+  var ids = List<NodeId>()
+  walk(edit arena, first, (edit _nodes, follower) => {
+    ids.push(follower.id)
+    false
+  })
+
+  ids
+}
+
+fn redirect(edit arena: Arena, id: NodeId, fallback: NodeId) {
+  unfollow(edit arena, id)
+  follow(edit arena, id, fallback)
+}
+
+// Sets a node's fallback, and puts it first among that node's followers.
+fn follow(edit arena: Arena, id: NodeId, fallback: NodeId) {
+  next = replace_first_follower(edit arena, fallback, arena.get(id).letter, id)
+  if next is some(second) {
+    arena.update(second, (edit node) => node.previous_follower = id)
+  }
+
+  arena.update(id, (edit node) => {
+    node.fallback = fallback
+    node.previous_follower = none
+    node.next_follower = next
+  })
+}
+
+// Takes a node out of its fallback's followers.
+fn unfollow(edit arena: Arena, id: NodeId) {
+  leaving = arena.get(id)
+  if leaving.next_follower is some(next) {
+    arena.update(next, (edit node) => node.previous_follower = leaving.previous_follower)
+  }
+
+  if leaving.previous_follower is some(previous) {
+    arena.update(previous, (edit node) => node.next_follower = leaving.next_follower)
+  } else {
+    _ = replace_first_follower(edit arena, leaving.fallback, leaving.letter, leaving.next_follower)
+  }
+}
+
+// Sets the start of the list that a follower with this letter belongs in, and returns the old one.
+// The root has a list for each letter, or else a term with a new first letter would visit every
+// node.
+fn replace_first_follower(edit arena: Arena, owner: NodeId, letter: u8, first: NodeId?) -> NodeId? {
+  if owner == root {
+    before = arena.header.root_followers.swap_remove(letter)
+    if first is some(id) { arena.header.root_followers[letter] = id }
+    return before
+  }
+
+  before = arena.get(owner).first_follower
+  arena.update(owner, (edit node) => node.first_follower = first)
+  before
+}
