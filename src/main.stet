@@ -5,6 +5,7 @@ import system
 import ./arena
 import ./edits { Term }
 import ./pager { CacheSize, Location }
+import ./scan { Scanner }
 import ./tree
 
 // Keeps a glossary in a folder, and finds its terms in scripts.
@@ -17,6 +18,7 @@ data Options {
 type Command =
   | create                            // make an empty glossary
   | add(terms: List<Term>, TermFile)  // add terms, in one commit
+  | scan(script: cli.FileOrDash?)     // print each term in a script, or in standard input
   | list                              // print every term
   | stats                             // print the glossary's size
 
@@ -67,6 +69,32 @@ fn add_terms(location: Location, terms: [Term]) {
   )
 }
 
+fn scan_script(location: Location, script: Path?) {
+  var input = io.reader_or_stdin(script)
+  _ = input.fill(3)
+  start = input.buffered()
+
+  // No term would be found in it, and the script would seem to have passed.
+  if start.starts_with([0xff, 0xfe]) or start.starts_with([0xfe, 0xff]) {
+    fail BadInput { problem: "the script is in UTF-16, so convert it to UTF-8" }
+  }
+
+  var nodes = arena.open_to_read(location)
+  var scanner = Scanner.new(edit nodes, has_byte_order_mark: start.starts_with("\u{feff}"))
+  var row = List<u8>()
+  io.with_stdout(
+    print => while input.next() is some(piece) {
+      scanner.feed(edit nodes, piece, hit => {
+        row.clear()
+        row.extend("{hit.line}:{hit.column}\t{hit.offset}\t")
+        row.extend(hit.term)
+        row.push('\n')
+        print(row)
+      })
+    }
+  )
+}
+
 fn list_terms(location: Location) {
   var nodes = arena.open_to_read(location)
   io.with_stdout(print => tree.each_term(edit nodes, term => {
@@ -89,6 +117,7 @@ fn run(options: Options) {
   match options.command {
     :create => arena.create(location.folder)
     :add(terms, more) => add_terms(location, gather_terms(terms, more))
+    :scan(script) => scan_script(location, script?.path())
     :list => list_terms(location)
     :stats => print_stats(location)
   }

@@ -56,3 +56,27 @@ test "one bad term refuses the whole edit" with scenarios {
     expect run_command("g list") == prints("")
   })
 }
+
+test "a scan gives each term's position, overlaps included" with scenarios {
+  with_glossary(() => {
+    expect run_command("g scan", input: "ushers") == prints("")
+    expect run_command("g add he she his hers aa 魔法").exit_code == 0
+
+    write_file("script", "ushers\r\n黒魔法 aaa")
+    expect run_command("g scan script")
+      == prints("1:2\t1\tshe\n1:3\t2\the\n1:3\t2\thers\n2:2\t11\t魔法\n2:5\t18\taa\n2:6\t19\taa\n")
+    expect run_command("g scan -", input: "He h\ne") == prints("")
+    expect run_command("g scan", input: "") == prints("")
+    expect run_command("g scan missing") == refused(1, `"missing": no such file or folder`)
+  })
+}
+
+test "a script's encoding" with scenarios {
+  with_glossary(() => {
+    expect run_command("g add he").exit_code == 0
+    expect run_command("g scan", input: "\u{feff}he") == prints("1:1\t3\the\n")
+    expect run_command("g scan", input: ['a', 0xff, 0, 'h', 'e']) == prints("1:4\t3\the\n")
+    expect run_command("g scan", input: [0xff, 0xfe, 'h', 0, 'e', 0])
+      == refused(2, "the script is in UTF-16, so convert it to UTF-8")
+  })
+}

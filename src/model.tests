@@ -31,3 +31,33 @@ pub fn longest_ending(string: [u8], is_valid: fn([u8]) -> Bool) -> List<u8>? {
 
   none
 }
+
+pub type ScriptPart = letter(Letter) | word(Word) | line_break
+
+pub fn script_of(parts: [ScriptPart]) -> Text {
+  parts
+    .map(part => match part {
+      :letter(letter) => Text(letter.text)
+      :word(word) => word.text()
+      :line_break => "\n"
+    })
+    .join("")
+}
+
+// What a scan should print, by searching for each term at each position.
+pub fn search(terms: Set<Text>, script: Str) -> Text {
+  var found = List<(Int, Int, Text)>()
+  for term in terms {
+    for start in 0..script.size {
+      if script.bytes[start..].starts_with(term) { found.push((start + term.size, start, term)) }
+    }
+  }
+
+  var report = ""
+  for (_, start, term) in found.sorted() {
+    lines = script[..start].split('\n').list()
+    report.add("{lines.size}:{lines[lines.size - 1].char_count() + 1}\t{start}\t{term}\n")
+  }
+
+  report
+}
