@@ -1,7 +1,7 @@
 // Adding and removing terms.
 import ./arena { Arena }
 import ./links
-import ./node { root }
+import ./node { NodeId, root }
 import ./tree
 
 // A term is one line, so that it can be listed, and a scan can give its line and column.
@@ -31,8 +31,42 @@ fn add_one(edit arena: Arena, term: Term, edit tally: Tally) {
   }
 
   if at.node.is_term { return }
-  arena.update(at.id, (edit node) => node.is_term = true)
-  links.spread_term(edit arena, at.id)
-  arena.header.term_count += 1
+  set_term(edit arena, at.id, true)
   tally.terms += 1
+}
+
+// Removes those of the terms that are there.
+pub fn remove(edit arena: Arena, terms: [Term]) -> Tally {
+  var tally = Tally {}
+  for term in terms { remove_one(edit arena, term, edit tally) }
+  tally
+}
+
+fn remove_one(edit arena: Arena, term: Term, edit tally: Tally) {
+  var at = tree.entry(edit arena, root), ancestors = List<NodeId>()
+  for letter in term.bytes {
+    ancestors.push(at.id)
+    at = tree.child(edit arena, at, letter) else return
+  }
+
+  if not at.node.is_term { return }
+  set_term(edit arena, at.id, false)
+  tally.terms += 1
+
+  var id = at.id
+  for parent in reverse ancestors {
+    unwanted = arena.get(id)
+    if unwanted.is_needed() { break }
+    tally.redirected += links.link_out(edit arena, id)
+    above = tree.entry(edit arena, parent)
+    tree.remove_child(edit arena, above, unwanted.letter)
+    tally.nodes += 1
+    id = parent
+  }
+}
+
+fn set_term(edit arena: Arena, id: NodeId, is_term: Bool) {
+  arena.update(id, (edit node) => node.is_term = is_term)
+  links.spread_term(edit arena, id)
+  if is_term { arena.header.term_count += 1 } else { arena.header.term_count -= 1 }
 }

@@ -1,3 +1,4 @@
+import random
 import system { FakeDisk }
 import ./arena
 import ./model { Word }
@@ -7,7 +8,8 @@ import ./tree { Entry }
 
 with Fs, Disk, FileInfo, FileControl = FakeDisk.new()
 
-type Edit = add(List<Word>)
+// Each number in a removal picks a term that's there, and its words may or may not be.
+type Edit = add(List<Word>) | remove(List<u8>, List<Word>)
 
 fn location() -> Location { Location { folder: "g", cache_pages: 2 } }
 
@@ -70,6 +72,15 @@ test "after each edit, the saved glossary is the one that its terms call for" (e
         tally = add(edit nodes, words.map(word => Term(word.text())))
         for word in words { terms.add(word.text()) }
       }
+      :remove(picks, words) => {
+        var unwanted = words.map(word => word.text())
+        if not terms.is_empty() {
+          unwanted += picks.map(pick => terms.keys()[pick % terms.size])
+        }
+
+        tally = remove(edit nodes, unwanted.map(term => Term(term)))
+        terms.retain(term => not unwanted.has(term))
+      }
     })
 
     expect tally.terms == (terms.size - before.size).abs()
@@ -87,5 +98,60 @@ test "a new term redirects only the links for which it's a longer ending" {
     // "sh" and "she" get new fallbacks. "ash" and "ashe" keep those two, which are longer.
     expect add(edit nodes, ["he"]) == Tally { terms: 1, nodes: 2, redirected: 2 }
     expect_holds(edit nodes, Set.of(["she", "ashes", "he"]))
+  })
+}
+
+test "removing a term keeps the nodes that others need" {
+  arena.create("g")
+  arena.transact(location(), (edit nodes) => {
+    _ = add(edit nodes, ["he", "hers", "her", "hero", "she"])
+    expect remove(edit nodes, ["h", "herself", "x"]) == Tally {}
+    expect remove(edit nodes, ["her"]) == Tally { terms: 1, nodes: 0, redirected: 0 }
+    expect remove(edit nodes, ["hers"]) == Tally { terms: 1, nodes: 1, redirected: 0 }
+    expect remove(edit nodes, ["hero"]) == Tally { terms: 1, nodes: 2, redirected: 0 }
+    expect remove(edit nodes, ["he"]) == Tally { terms: 1, nodes: 2, redirected: 2 }
+    expect_holds(edit nodes, Set.of(["she"]))
+  })
+}
+
+test "edits reach every glossary of words of up to three a's and b's" {
+  set_time_limit(120s)
+  var words = List<Term>()
+  for size in 1..=3 {
+    for bits in 0..1 << size {
+      words.push(Term(bits.to_radix(2, size).replace("0", "a").replace("1", "b")))
+    }
+  }
+
+  // A Gray code passes through all 16,384 sets of those words, by changing one word at a time.
+  arena.create("g")
+  arena.transact(location(), (edit nodes) => {
+    var terms = Set<Text>()
+    for step in 1..1 << words.size {
+      word = words[u32(step).trailing_zeros()]
+      if terms.has(word) {
+        _ = remove(edit nodes, [word])
+        terms.retain(term => term != word)
+      } else {
+        _ = add(edit nodes, [word])
+        terms.add(word)
+      }
+
+      expect_holds(edit nodes, terms)
+    }
+  })
+}
+
+test "a node with many children loses them in any order" (seed: u32) {
+  var rng = random.new(seed), terms = List.filled_by(96, i => Term("x{Char(u8(32 + i))}"))
+  rng.shuffle(edit terms)
+  arena.create("g")
+  arena.transact(location(), (edit nodes) => {
+    _ = add(edit nodes, terms)
+    while not terms.is_empty() {
+      rng.shuffle(edit terms)
+      expect remove(edit nodes, terms.split_off(terms.size - 12)).terms == 12
+      expect_holds(edit nodes, Set.of(terms.map(term => Text(term))))
+    }
   })
 }

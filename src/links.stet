@@ -54,6 +54,16 @@ pub fn link_in(edit arena: Arena, parent_id: NodeId, id: NodeId) -> Size {
   affected.size
 }
 
+// Unlinks a leaf that's about to be freed. Its followers' next longest ending is its own fallback,
+// so they're redirected there. Returns how many there were.
+pub fn link_out(edit arena: Arena, id: NodeId) -> Size {
+  leaving = arena.get(id)
+  affected = followers_from(edit arena, leaving.first_follower)
+  for each in affected { redirect(edit arena, each, leaving.fallback) }
+  unfollow(edit arena, id)
+  affected.size
+}
+
 // Finds the nodes that should fall back to a node's new child. Each is a child, by the same letter,
 // of a node that ends with the parent's string. Below such a node the search can stop, since those
 // have its child as a longer ending.

@@ -16,11 +16,12 @@ data Options {
 }
 
 type Command =
-  | create                            // make an empty glossary
-  | add(terms: List<Term>, TermFile)  // add terms, in one commit
-  | scan(script: cli.FileOrDash?)     // print each term in a script, or in standard input
-  | list                              // print every term
-  | stats                             // print the glossary's size
+  | create                               // make an empty glossary
+  | add(terms: List<Term>, TermFile)     // add terms, in one commit
+  | remove(terms: List<Term>, TermFile)  // remove terms, in one commit
+  | scan(script: cli.FileOrDash?)        // print each term in a script, or in standard input
+  | list                                 // print every term
+  | stats                                // print the glossary's size
 
 data TermFile {
   // also take a term from each line of this file, or of standard input for -
@@ -66,6 +67,14 @@ fn add_terms(location: Location, terms: [Term]) {
   arena.transact(location, (edit nodes) => tally = edits.add(edit nodes, terms))
   Console.print(
     "terms added {tally.terms}, already there {terms.size - tally.terms}, nodes made {tally.nodes}, links redirected {tally.redirected}"
+  )
+}
+
+fn remove_terms(location: Location, terms: [Term]) {
+  var tally = edits.Tally {}
+  arena.transact(location, (edit nodes) => tally = edits.remove(edit nodes, terms))
+  Console.print(
+    "terms removed {tally.terms}, not there {terms.size - tally.terms}, nodes freed {tally.nodes}, links redirected {tally.redirected}"
   )
 }
 
@@ -117,6 +126,7 @@ fn run(options: Options) {
   match options.command {
     :create => arena.create(location.folder)
     :add(terms, more) => add_terms(location, gather_terms(terms, more))
+    :remove(terms, more) => remove_terms(location, gather_terms(terms, more))
     :scan(script) => scan_script(location, script?.path())
     :list => list_terms(location)
     :stats => print_stats(location)

@@ -80,3 +80,17 @@ test "a script's encoding" with scenarios {
       == refused(2, "the script is in UTF-16, so convert it to UTF-8")
   })
 }
+
+test "a removed term is no longer found, and its slots are used again" with scenarios {
+  with_glossary(() => {
+    expect run_command("g add he she hers")
+      == prints("terms added 3, already there 0, nodes made 7, links redirected 0\n")
+    expect run_command("g remove hers he nobody")
+      == prints("terms removed 2, not there 1, nodes freed 4, links redirected 2\n")
+    expect run_command("g scan", input: "ushers") == prints("1:2\t1\tshe\n")
+    expect run_command("g stats") == prints("terms 1\nnodes 4\nfree slots 4\npages 2\n")
+
+    expect run_command("g add us").exit_code == 0
+    expect run_command("g stats") == prints("terms 2\nnodes 6\nfree slots 2\npages 2\n")
+  })
+}

@@ -27,6 +27,9 @@ pub data Node {
   previous_follower: NodeId? = none,
 }
 
+// A term needs its own node, and each one on the way to it.
+pub fn Node.is_needed(self) -> Bool { @is_term or @first_child is not none }
+
 // A place for a node. The free ones form a list.
 pub type Slot = used(Node) | free(next: NodeId?)
 

@@ -58,6 +58,44 @@ pub fn add_child(edit arena: Arena, parent: Entry, letter: u8) -> NodeId {
   id
 }
 
+// Frees a child. Nothing may fall back to it any more.
+pub fn remove_child(edit arena: Arena, parent: Entry, letter: u8) {
+  (hook, some(leaving)) = locate(edit arena, parent, letter) else panic("the child isn't there")
+  if leaving.node.is_needed() { panic("a term needs this node") }
+
+  // Any sibling below it has the bits that lead to its place, so the last one can take that over.
+  (last_hook, last) = last_sibling_below(edit arena, parent.id, hook, leaving)
+  hang(edit arena, last_hook, none)
+  if last != leaving.id {
+    replaced = arena.get(leaving.id)
+    arena.update(last, (edit node) => {
+      node.zero_sibling = replaced.zero_sibling
+      node.one_sibling = replaced.one_sibling
+    })
+
+    hang(edit arena, hook, last)
+  }
+
+  arena.free(leaving.id)
+}
+
+// Goes down from a child to one that has no siblings below it, and returns that with its hook.
+fn last_sibling_below(
+  edit arena: Arena,
+  parent: NodeId,
+  start_hook: Hook,
+  start: Entry,
+) -> (Hook, NodeId) {
+  var hook = start_hook, at = start
+  for _ in 0..max_levels {
+    next = at.node.zero_sibling else at.node.one_sibling else return (hook, at.id)
+    hook = if at.node.zero_sibling is none { :one_sibling(at.id) } else { :zero_sibling(at.id) }
+    at = entry(edit arena, next)
+  }
+
+  fail tangled(parent)
+}
+
 // Returns a node's children, in the order of their letters.
 pub fn children(edit arena: Arena, parent: Entry) -> List<Entry> {
   first = parent.node.first_child else return []
