@@ -1,6 +1,7 @@
 import random
 import system { FakeDisk }
 import ./arena
+import ./audit
 import ./model { Word }
 import ./node { NodeId }
 import ./pager { Location }
@@ -29,6 +30,8 @@ fn nodes_by_string(edit nodes: Arena) -> Map<List<u8>, Entry> {
 }
 
 fn expect_holds(edit nodes: Arena, terms: Set<Text>) {
+  audit.verify(edit nodes)
+
   var listed = List<Text>()
   tree.each_term(edit nodes, term => listed.push(term.utf8_lossy()))
   expect listed == terms.keys().sorted() and nodes.header.term_count == terms.size

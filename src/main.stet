@@ -3,6 +3,7 @@ import cli
 import io
 import system
 import ./arena
+import ./audit
 import ./edits { Term }
 import ./pager { CacheSize, Location }
 import ./scan { Scanner }
@@ -21,6 +22,7 @@ type Command =
   | remove(terms: List<Term>, TermFile)  // remove terms, in one commit
   | scan(script: cli.FileOrDash?)        // print each term in a script, or in standard input
   | list                                 // print every term
+  | check                                // verify every page and every link
   | stats                                // print the glossary's size
 
 data TermFile {
@@ -112,6 +114,12 @@ fn list_terms(location: Location) {
   }))
 }
 
+fn check(location: Location) {
+  var nodes = arena.open_to_read(location)
+  audit.verify(edit nodes)
+  Console.print("ok")
+}
+
 fn print_stats(location: Location) {
   opened = arena.open_to_read(location)
   header = opened.header
@@ -129,6 +137,7 @@ fn run(options: Options) {
     :remove(terms, more) => remove_terms(location, gather_terms(terms, more))
     :scan(script) => scan_script(location, script?.path())
     :list => list_terms(location)
+    :check => check(location)
     :stats => print_stats(location)
   }
 }

@@ -1,5 +1,7 @@
 // These tests run the real main on a simulated machine.
-import server/scenarios { CommandResult, check_all_or_nothing, run_command, write_file }
+import server/scenarios {
+  CommandResult, check_all_or_nothing, read_file_bytes, run_command, write_file,
+}
 
 // Runs a test's commands on a machine that has an empty glossary in the folder g.
 fn with_glossary(scene: fn()) {
@@ -92,5 +94,23 @@ test "a removed term is no longer found, and its slots are used again" with scen
 
     expect run_command("g add us").exit_code == 0
     expect run_command("g stats") == prints("terms 2\nnodes 6\nfree slots 2\npages 2\n")
+  })
+}
+
+test "a damaged page stops each command that needs it" (position: u16, bit: u8) with scenarios {
+  with_glossary(() => {
+    expect run_command("g add he she").exit_code == 0
+    expect run_command("g check") == prints("ok\n")
+
+    var bytes = read_file_bytes("g/glossary.pages") else panic("it was just created")
+    at = Int(position) % bytes.size
+    bytes[at] ^= 1 << (bit % 8)
+    write_file("g/glossary.pages", bytes)
+    for command in ["g check", "g list", "g scan", "g add his", "g remove he"] {
+      expect run_command(command, input: "she")
+        == refused(1, "the glossary is damaged: page {at / 4096} fails its checksum")
+    }
+
+    expect read_file_bytes("g/glossary.pages") == bytes
   })
 }
