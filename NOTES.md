@@ -13,7 +13,7 @@
 1. A scan finds exactly the occurrences that a search for each term would, overlaps included.
 2. Every fallback link points to the longest valid ending, after any edit or recovery.
 3. Removing a term frees only nodes that no other term needs, and it frees all of those.
-4. An edit is saved whole or not at all, and one that was reported as saved survives a crash or a
-   power cut.
+4. An edit is saved whole or not at all, and one that was reported as saved, or that a reader has
+   seen, survives a crash or a power cut.
 5. Commands that run at the same time act as if one ran after the other.
 6. A damaged page is reported, and is never used for an answer.

@@ -85,7 +85,14 @@ pub fn Journal.commit(take self, folder: Path) {
 
 // Opens the committed journal, if there is one, and verifies all of it.
 pub fn open(folder: Path) -> Journal? {
+  claim if succeeds and result is not none { io.sync(folder) returned _ }
+
   file = io.open(journal_path(folder)) catch io.Error { reason: :missing, .. } { return none }
+
+  // Whoever renamed the journal may have been killed before its name was on the disk. Nobody may
+  // see its edit, or copy it, while a power cut could still undo it.
+  io.sync(folder)
+
   var positions = Map<PageNumber, u32>(), page = blank_page()
   loop {
     position = u32(positions.size)
@@ -122,9 +129,6 @@ pub fn checkpoint(folder: Path, pages: io.File) {
   claim after io.File.sync(_) returned _ { io.File.write_at never called }
 
   committed = open(folder) else return
-
-  // Whoever renamed the journal may have been killed before its name was on the disk.
-  io.sync(folder)
 
   // After a failed sync, blocks that were new to a file may never be saved, even if they're written
   // again. Cutting them off first makes them new again.

@@ -1,6 +1,7 @@
 // These tests run the real main on a simulated machine.
 import server/scenarios {
-  CommandResult, check_all_or_nothing, read_file_bytes, run_command, write_file,
+  CommandResult, check_all_or_nothing, check_concurrent, power_loss, read_file_bytes, run_command,
+  write_file,
 }
 
 // Runs a test's commands on a machine that has an empty glossary in the folder g.
@@ -113,4 +114,56 @@ test "a damaged page stops each command that needs it" (position: u16, bit: u8) 
 
     expect read_file_bytes("g/glossary.pages") == bytes
   })
+}
+
+// These show all of the glossary's state. `check` covers its fallback links.
+const reads: List<Text> = ["g check", "g list", "g scan script", "g stats"]
+
+// The glossary's nodes fill more than one page, and nearly two.
+fn with_full_pages(scene: fn()) {
+  with_glossary(() => {
+    expect run_command("g add she hers {"x".repeat(200)}he").exit_code == 0
+    write_file("script", "ushers heroically")
+    scene()
+  })
+}
+
+// The additions need a new page. With a cache of two, pages spill to the draft before the commit.
+table Edit     | arguments: Str {
+  add          | "g add he heroically"
+  add_spilling | "g add he heroically --cache-pages 2"
+  remove       | "g remove she hers"
+}
+
+test "whatever fails, an edit is saved whole or not at all" with scenarios {
+  set_time_limit(120s)
+  with_full_pages(() => check_all_or_nothing(each(Edit.all).arguments, reads: reads))
+}
+
+test "whatever fails during one edit, the next builds on a sound glossary" with scenarios {
+  set_time_limit(120s)
+  with_full_pages(() => {
+    first = simulate(() => run_command("g add he heroically"))
+    seen = run_command("g scan script")
+    expect run_command("g remove hers").exit_code == 0
+    power_loss()
+
+    expect run_command("g check") == prints("ok\n")
+    if first.exit_code == 0 or seen.stdout.contains("heroically") {
+      expect run_command("g scan script")
+        == prints("1:2\t1\tshe\n1:3\t2\the\n1:8\t7\the\n1:8\t7\theroically\n")
+    } else {
+      expect run_command("g scan script") == prints("1:2\t1\tshe\n")
+    }
+  })
+}
+
+test "an edit and any other command at once act as if one ran after the other" with scenarios {
+  set_time_limit(120s)
+  commands: List<Text> = ["g add he heroically", "g remove he hers", "g scan script", "g check"]
+  with_full_pages(() => check_concurrent(each(commands), each(commands), reads: reads))
+}
+
+test "two creations at once make one glossary" with scenarios {
+  with_glossary(() => check_concurrent("new create", "new create", reads: ["new stats"]))
 }
