@@ -135,7 +135,8 @@ pub fn checkpoint(folder: Path, pages: io.File) {
   pages.resize(offset_of(committed.old_page_count))
   var page = blank_page()
   for number in committed.positions.keys().sorted() {
-    if committed.read(number, edit page) { pages.write_at(offset_of(number), page) }
+    if not committed.read(number, edit page) { panic("the journal has the pages that it lists") }
+    pages.write_at(offset_of(number), page)
   }
 
   pages.sync()

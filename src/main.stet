@@ -5,9 +5,17 @@ import system
 import ./arena
 import ./audit
 import ./edits { Term }
+import ./journal
 import ./pager { CacheSize, Location }
 import ./scan { Scanner }
 import ./tree
+
+// Nothing writes to a file in place but the journal, whose claims say in what order it does.
+claim never uses io.File.write_at except [
+  journal.Journal.write,
+  journal.Journal.commit,
+  journal.checkpoint,
+]
 
 // Keeps a glossary in a folder, and finds its terms in scripts.
 data Options {

@@ -102,3 +102,18 @@ test "a glossary is only made on request, and never over another" {
   expect create("g", [blank_page()]) fails FolderProblem.already_exists
   expect first_bytes() == [1, 1, 1, 1]
 }
+
+test "an edit whose checkpoint fails is read from the journal, until the next edit moves it" {
+  create("g", [blank_page()])
+  Disk.resize.answer_next(:failed(:full))
+  set_four_pages(7)
+  expect io.list_names("g") == ["glossary.journal", "glossary.pages"]
+
+  before = copy Fs.files
+  expect first_bytes() == [7, 7, 7, 7]
+  expect Fs.files == before
+
+  open_to_edit(location()).commit()
+  expect io.list_names("g") == ["glossary.pages"]
+  expect first_bytes() == [7, 7, 7, 7]
+}
