@@ -20,7 +20,7 @@ claim never uses io.File.write_at except [
 // Keeps a glossary in a folder, and finds its terms in scripts.
 data Options {
   folder: cli.File,
-  cache_pages: CacheSize = 65536,  // how many 4 KiB pages to keep in memory
+  cache_pages: CacheSize = 262144,  // how many 4 KiB pages to keep in memory
   command: Command,
 }
 
@@ -34,7 +34,7 @@ type Command =
   | stats                                // print the glossary's size
 
 data TermFile {
-  // also take a term from each line of this file, or of standard input for -
+  // also take a term from each line of this file
   file: cli.FileOrDash?,
 }
 

@@ -25,5 +25,21 @@ expect_exit 0 "$PROGRAM" terms create
 expect_exit 0 "$PROGRAM" terms stats
 expect_text out "terms 0"
 
+expect_exit 0 "$PROGRAM" terms add he she hers
+printf '1:2\t1\tshe\n1:3\t2\the\n1:3\t2\thers\n' > expected
+echo ushers | expect_exit 0 "$PROGRAM" terms scan
+diff expected out
+
+# Edits at the same time take turns, and none is lost.
+for number in 1 2 3 4 5 6 7 8; do "$PROGRAM" terms add "term $number" > /dev/null & done
+wait
+expect_exit 0 "$PROGRAM" terms stats
+expect_text out "terms 11"
+
+# The two ends of a pipe don't wait for each other's lock.
+"$PROGRAM" terms list | expect_exit 0 "$PROGRAM" terms remove --from -
+expect_text out "terms removed 11,"
+expect_exit 0 "$PROGRAM" terms check
+
 expect_exit 0 "$PROGRAM" --help
 expect_text out usage

@@ -1,0 +1,77 @@
+#!/usr/bin/env python3
+"""Runs a million terms through the built program, and compares its scans with a plain search."""
+import os
+import random
+import subprocess
+import time
+
+PROGRAM = os.environ["PROGRAM"]
+rng = random.Random(1)
+SYLLABLES = [c + v for c in "bdfgklmnprstv" for v in ["a", "e", "i", "o", "u", "en", "é"]] + list("魔法剣士")
+WORDS = ["".join(rng.choices(SYLLABLES, k=rng.randint(1, 4))) for _ in range(50_000)]
+
+
+def phrase(most_words):
+    return " ".join(rng.choices(WORDS, k=rng.randint(1, most_words)))
+
+
+def save(name, lines):
+    with open(name, "w", encoding="utf-8") as file:
+        file.writelines(line + "\n" for line in lines)
+
+
+def run(*arguments):
+    start = time.monotonic()
+    output = subprocess.run([PROGRAM, "g", *arguments], check=True, stdout=subprocess.PIPE).stdout
+    print(f"{time.monotonic() - start:6.2f} s  {' '.join(arguments)}")
+    return output.decode()
+
+
+def search(terms, lines):
+    longest = max(map(len, terms))
+    found, offset = [], 0
+    for number, line in enumerate(lines, 1):
+        for end in range(1, len(line) + 1):
+            for start in range(max(end - longest, 0), end):
+                if line[start:end] in terms:
+                    at = offset + len(line[:start].encode())
+                    found.append(f"{number}:{start + 1}\t{at}\t{line[start:end]}\n")
+        offset += len(line.encode()) + 1
+    return "".join(found)
+
+
+terms = set(WORDS)
+while len(terms) < 1_000_000:
+    missing = 1_000_000 - len(terms)
+    terms.update(map(" ".join, zip(rng.choices(WORDS, k=missing), rng.choices(WORDS, k=missing))))
+ordered = sorted(terms)
+added = sorted({phrase(3) for _ in range(2000)} - terms)
+removed = rng.sample(ordered, 2000)
+script = [phrase(12) for _ in range(2000)] + added[:500] + removed[:500]
+for name, lines in [("terms", ordered), ("added", added), ("removed", removed), ("script", script)]:
+    save(name, lines)
+
+run("create")
+run("add", "--from", "terms")
+assert run("scan", "script") == search(terms, script)
+
+# A day's edits. The first has a cache too small for it, and is killed once it has committed.
+edit = subprocess.Popen([PROGRAM, "g", "add", "--from", "added", "--cache-pages", "256"])
+while edit.poll() is None and not os.path.exists("g/glossary.journal"):
+    time.sleep(0.001)
+edit.kill()
+edit.wait()
+terms.update(added)
+assert run("scan", "script") == search(terms, script)
+
+run("remove", "--from", "removed")
+terms.difference_update(removed)
+assert run("scan", "script") == search(terms, script)
+assert run("check") == "ok\n"
+assert run("list").splitlines() == sorted(terms)
+
+save("rest", terms)
+run("remove", "--from", "rest")
+assert run("stats").startswith("terms 0\nnodes 1\n")
+assert run("check") == "ok\n"
+assert os.listdir("g") == ["glossary.pages"]
