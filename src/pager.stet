@@ -3,7 +3,6 @@
 // An edit never writes to the page file. Changed pages stay in the cache, or spill to the journal's
 // draft when it's full, so an edit of any size is one commit. A reader writes nothing: if a crash
 // has left a journal, it reads through that, and the next edit finishes the checkpoint.
-import hint
 import io
 import system
 import ./journal { Journal }
@@ -140,7 +139,6 @@ inline fn Pager.frame_with(edit self, number: PageNumber) -> Int {
 }
 
 fn Pager.load(edit self, number: PageNumber) -> u32 {
-  hint.no_inline()
   frame = @vacate_frame()
   start = frame * page_size
   edit page = @memory[start..start + page_size]
