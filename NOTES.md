@@ -17,3 +17,23 @@
    seen, survives a crash or a power cut.
 5. Commands that run at the same time act as if one ran after the other.
 6. A damaged page is reported, and is never used for an answer.
+
+## Other rules that a user would notice
+- A term is any non-empty UTF-8 text with no line break, so no occurrence spans two lines.
+- In a file of terms, blank lines are skipped, and CR LF and a byte-order mark are dropped. Spaces
+  around a term are part of it. One bad line refuses the whole edit.
+- Adding a term that's there, or removing one that isn't, is counted in the summary and succeeds.
+- A scan lists occurrences in the order that they end, and the longest first where they end together.
+  It succeeds whether or not it finds any.
+- Lines and columns count from 1, and offsets from 0. Only LF ends a line. A column counts code
+  points, apart from a byte-order mark at the script's start.
+- A script that isn't valid UTF-8 is scanned as bytes, but one with a UTF-16 byte-order mark is
+  refused, since it would seem to have no terms.
+- `list` is in the order of the terms' bytes.
+- Readers run side by side, and an edit runs alone. Each waits for its turn, so a scan whose input or
+  output is stalled holds up edits.
+- If an edit is committed but can't be copied to the page file, as on a full disk, it succeeds with a
+  warning. Readers see it through the journal, and the next edit finishes the copy.
+- A scan or a list that meets a damaged page stops there and exits with 1, so what it printed is
+  incomplete. A page that's intact but out of date passes its checksum, and takes `check` to find.
+- Freed slots are used again, but the page file never shrinks. It holds up to 2^32 - 1 nodes.
