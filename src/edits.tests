@@ -93,6 +93,18 @@ test "after each edit, the saved glossary is the one that its terms call for" (e
   }
 }
 
+test "an edit redirects just the links that have to move" (words: List<Word>, word: Word) {
+  term = Term(word.text())
+  others = words.map(other => other.text()).filter(other => other != term)
+  arena.create("g")
+  arena.transact(location(), (edit nodes) => {
+    _ = add(edit nodes, others.map(other => Term(other)))
+    moved = model.links_moved_by(term, Set.of(others))
+    expect add(edit nodes, [term]).redirected == moved
+    expect remove(edit nodes, [term]).redirected == moved
+  })
+}
+
 test "a new term redirects only the links for which it's a longer ending" {
   arena.create("g")
   arena.transact(location(), (edit nodes) => {

@@ -32,6 +32,19 @@ pub fn longest_ending(string: [u8], is_valid: fn([u8]) -> Bool) -> List<u8>? {
   none
 }
 
+// How many fallback links move when the nodes of `terms` gain or lose the nodes that only `term`
+// needs. Those come and go one at a time, so a link may move more than once.
+pub fn links_moved_by(term: Str, terms: Set<Text>) -> Int {
+  var nodes = beginnings(terms), moved = 0
+  for size in 1..=term.size {
+    new = copy term.bytes[..size]
+    if not nodes.add(new) { continue }
+    moved += nodes.count(string => longest_ending(string, ending => nodes.has(ending)) == new)
+  }
+
+  moved
+}
+
 pub type ScriptPart = letter(Letter) | word(Word) | line_break
 
 pub fn script_of(parts: [ScriptPart]) -> Text {

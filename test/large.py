@@ -27,6 +27,13 @@ def run(*arguments):
     return output.decode()
 
 
+def pages_moved():
+    """The pages that this process and its finished children have read, and have written."""
+    with open("/proc/self/io") as file:
+        counts = dict(line.split(": ") for line in file)
+    return int(counts["rchar"]) // 4096, int(counts["wchar"]) // 4096
+
+
 def search(terms, lines):
     longest = max(map(len, terms))
     found, offset = [], 0
@@ -54,6 +61,16 @@ for name, lines in [("terms", ordered), ("added", added), ("removed", removed), 
 run("create")
 run("add", "--from", "terms")
 assert run("scan", "script") == search(terms, script)
+
+# A term that few nodes end with costs a tiny share of the pages. Only Linux keeps these counts.
+if os.path.exists("/proc/self/io"):
+    assert os.path.getsize("g/glossary.pages") > 30_000 * 4096
+    for command in ["add", "remove"]:
+        before = pages_moved()
+        run(command, ordered[500_000] + " again")
+        read, written = (now - then for now, then in zip(pages_moved(), before))
+        print(f"{read} pages read, {written} written")
+        assert 2 <= read <= 200 and 2 <= written <= 50
 
 # A day's edits. The first has a cache too small for it, and is killed once it has committed.
 edit = subprocess.Popen([PROGRAM, "g", "add", "--from", "added", "--cache-pages", "256"])
