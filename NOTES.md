@@ -20,13 +20,14 @@
 
 ## Other rules that a user would notice
 - A term is any non-empty UTF-8 text with no line break, so no occurrence spans two lines.
-- In a file of terms, blank lines are skipped, and CR LF and a byte-order mark are dropped. Spaces
-  around a term are part of it. One bad line refuses the whole edit.
+- In a file of terms, blank lines are skipped, and CR LF and a byte-order mark at the file's start
+  are dropped. Spaces around a term are part of it. One bad line refuses the whole edit.
 - Adding a term that's there, or removing one that isn't, is counted in the summary and succeeds.
 - A scan lists occurrences in the order that they end, and the longest first where they end together.
   It succeeds whether or not it finds any.
 - Lines and columns count from 1, and offsets from 0. Only LF ends a line. A column counts code
-  points, apart from a byte-order mark at the script's start.
+  points, apart from a byte-order mark at the script's start. A term that begins with that mark is
+  in column 1. A byte that isn't valid UTF-8 has a column, unless it's from 0x80 to 0xBF.
 - A script that isn't valid UTF-8 is scanned as bytes, but one with a UTF-16 byte-order mark is
   refused, since it would seem to have no terms.
 - `list` is in the order of the terms' bytes.

@@ -3,6 +3,7 @@ import server/scenarios {
   CommandResult, check_all_or_nothing, check_concurrent, power_loss, read_file_bytes, run_command,
   write_file,
 }
+import ./model { WideWord }
 
 // Runs a test's commands on a machine that has an empty glossary in the folder g.
 fn with_glossary(scene: fn()) {
@@ -81,6 +82,9 @@ test "a script's encoding" with scenarios {
     expect run_command("g scan", input: ['a', 0xff, 0, 'h', 'e']) == prints("1:4\t3\the\n")
     expect run_command("g scan", input: [0xff, 0xfe, 'h', 0, 'e', 0])
       == refused(2, "the script is in UTF-16, so convert it to UTF-8")
+
+    expect run_command("g add \u{feff}h").exit_code == 0
+    expect run_command("g scan", input: "\u{feff}he") == prints("1:1\t0\t\u{feff}h\n1:1\t3\the\n")
   })
 }
 
@@ -95,6 +99,61 @@ test "a removed term is no longer found, and its slots are used again" with scen
 
     expect run_command("g add us").exit_code == 0
     expect run_command("g stats") == prints("terms 2\nnodes 6\nfree slots 2\npages 2\n")
+  })
+}
+
+// Each number picks one of the terms that were ever added, which may have been removed since.
+type Change = add(WideWord) | remove(pick: u8)
+type Changes = List<Change> where it.size <= 12
+type Piece = term(pick: u8) | half_of_term(pick: u8) | word(WideWord) | lf | cr_lf | cr | byte(u8)
+
+fn script_from(pieces: [Piece], known: [Text]) -> List<u8> {
+  pieces.flat_map(piece => match piece {
+    :term(pick) => concat([known[pick % known.size]])
+    :half_of_term(pick) => {
+      term = known[pick % known.size]
+      copy term.bytes[..term.size / 2]
+    }
+    :word(word) => concat([word.text()])
+    :lf => concat(["\n"])
+    :cr_lf => concat(["\r\n"])
+    :cr => concat(["\r"])
+    :byte(byte) => [byte]
+  })
+}
+
+test "after any edits, a scan of any bytes prints what a search for each term would" (
+  first: WideWord,
+  changes: Changes,
+  pieces: List<Piece>,
+  has_byte_order_mark: Bool,
+) with scenarios {
+  set_time_limit(120s)
+  with_glossary(() => {
+    var known: List<Text> = [], terms = Set<Text>()
+    for change in [Change.add(first)] + changes {
+      match change {
+        :add(word) => {
+          expect run_command("g add {word.text()}").exit_code == 0
+          known.push(word.text())
+          terms.add(word.text())
+        }
+        :remove(pick) => {
+          term = known[pick % known.size]
+          expect run_command("g remove {term}").exit_code == 0
+          _ = terms.swap_remove(term)
+        }
+      }
+
+      start = if has_byte_order_mark { "\u{feff}" } else { "" }
+      script = concat([start, script_from(pieces, known), known.join("")])
+      scanned = run_command("g scan", input: script)
+      if script.starts_with([0xff, 0xfe]) or script.starts_with([0xfe, 0xff]) {
+        expect scanned.exit_code == 2
+      } else {
+        expect scanned == prints(model.search(terms, script))
+      }
+    }
   })
 }
 

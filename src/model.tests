@@ -45,6 +45,19 @@ pub fn links_moved_by(term: Str, terms: Set<Text>) -> Int {
   moved
 }
 
+// A byte-order mark has three bytes like "魔", and may also be in a term.
+pub table WideLetter | text: Str {
+  a                  | "a"
+  e_acute            | "é"
+  magic              | "魔"
+  dragon             | "🐉"
+  byte_order_mark    | "\u{feff}"
+}
+
+pub data WideWord { first: WideLetter, rest: List<WideLetter> } where rest.size <= 3
+
+pub fn WideWord.text(self) -> Text { @first.text + @rest.map(letter => letter.text).join("") }
+
 pub type ScriptPart = letter(Letter) | word(Word) | line_break
 
 pub fn script_of(parts: [ScriptPart]) -> Text {
@@ -58,19 +71,31 @@ pub fn script_of(parts: [ScriptPart]) -> Text {
 }
 
 // What a scan should print, by searching for each term at each position.
-pub fn search(terms: Set<Text>, script: Str) -> Text {
+pub fn search(terms: Set<Text>, script: [u8]) -> Text {
   var found = List<(Int, Int, Text)>()
   for term in terms {
     for start in 0..script.size {
-      if script.bytes[start..].starts_with(term) { found.push((start + term.size, start, term)) }
+      if script[start..].starts_with(term) { found.push((start + term.size, start, term)) }
     }
   }
 
   var report = ""
   for (_, start, term) in found.sorted() {
-    lines = script[..start].split('\n').list()
-    report.add("{lines.size}:{lines[lines.size - 1].char_count() + 1}\t{start}\t{term}\n")
+    before = script[..start].strip_prefix("\u{feff}") else script[..start]
+    lines = before.split('\n').list()
+    report.add("{lines.size}:{columns_in(lines[lines.size - 1]) + 1}\t{start}\t{term}\n")
   }
 
   report
+}
+
+// A byte that isn't part of a character has a column, unless it could only continue one.
+fn columns_in(line: [u8]) -> Int {
+  var at = 0, columns = 0
+  while at < line.size {
+    columns += Int(line[at] is not 0x80..=0xbf)
+    at += if line.decode_char(at) is some((_, size)) { size } else { 1 }
+  }
+
+  columns
 }

@@ -61,6 +61,8 @@ fn Scanner.hit(self, end: Int, found: Entry) -> Hit {
   from self
 
   term = @recent[end - found.node.depth..end]
-  column = @column - term.count(starts_character) + 1
+
+  // A term may begin with the script's byte-order mark, which comes before the first column.
+  column = max(@column - term.count(starts_character) + 1, 1)
   Hit { term, line: @line, column, offset: @offset - term.size }
 }
