@@ -147,12 +147,13 @@ test "after any edits, a scan of any bytes prints what a search for each term wo
 
       start = if has_byte_order_mark { "\u{feff}" } else { "" }
       script = concat([start, script_from(pieces, known), known.join("")])
-      scanned = run_command("g scan", input: script)
-      if script.starts_with([0xff, 0xfe]) or script.starts_with([0xfe, 0xff]) {
-        expect scanned.exit_code == 2
-      } else {
-        expect scanned == prints(model.search(terms, script))
-      }
+      is_utf16 = script.starts_with([0xff, 0xfe]) or script.starts_with([0xfe, 0xff])
+      expect run_command("g scan", input: script)
+        == if is_utf16 {
+          refused(2, "the script is in UTF-16, so convert it to UTF-8")
+        } else {
+          prints(model.search(terms, script))
+        }
     }
   })
 }
@@ -197,6 +198,30 @@ table Edit     | arguments: Str {
 test "whatever fails, an edit is saved whole or not at all" with scenarios {
   set_time_limit(120s)
   with_full_pages(() => check_all_or_nothing(each(Edit.all).arguments, reads: reads))
+}
+
+// The slots of a removed term lie free in all three pages of nodes, between those in use.
+fn with_free_slots(scene: fn()) {
+  with_glossary(() => {
+    expect run_command("g add she {"y".repeat(100)} hers {"x".repeat(110)}he ush").exit_code == 0
+    expect run_command("g remove {"y".repeat(100)} ush").exit_code == 0
+    expect run_command("g stats") == prints("terms 3\nnodes 120\nfree slots 103\npages 4\n")
+    write_file("script", "ushers heroically {"x".repeat(120)}he")
+    scene()
+  })
+}
+
+// Each changes several pages, so a cache of one or two spills them and reads them back.
+const reusing_edits: List<Text> = [
+  "g add he heroically",
+  "g add he {"e".repeat(110)} --cache-pages 2",
+  "g remove hers {"x".repeat(110)}he --cache-pages 2",
+  "g remove she hers --cache-pages 1",
+]
+
+test "whatever fails, an edit that frees or reuses slots is all or nothing" with scenarios {
+  set_time_limit(300s)
+  with_free_slots(() => check_all_or_nothing(each(reusing_edits), reads: reads))
 }
 
 test "whatever fails during one edit, the next builds on a sound glossary" with scenarios {

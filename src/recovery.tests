@@ -1,0 +1,145 @@
+// Edits that are cut off one after another, so that a fault also hits the recovery from the last.
+import io
+import system { FakeDisk }
+import ./arena
+import ./audit
+import ./edits { Term }
+import ./model { Word }
+import ./pager { Location }
+import ./scan { Scanner }
+import ./tree
+
+with Fs, Disk, FileInfo, FileControl = FakeDisk.new()
+
+type Changes = Int where 0 <= it <= 24  // how many changes to the disk get through before a fault
+type Fault = kill(Changes) | power_cut(Changes, seed: u8) | disk_error(Changes)
+type SmallCache = Int where 1 <= it <= 4
+
+// It removes each of its terms that's there, and adds each that isn't.
+data Attempt { toggled: List<Text>, cache_pages: SmallCache, fault: Fault, is_then_read: Bool }
+
+const long_term = "c".repeat(120) + "ab"  // Its nodes don't fit in one page.
+const script = "abcab{long_term}éba"
+
+fn location(cache_pages: SmallCache = 4) -> Location { Location { folder: "g", cache_pages } }
+
+// Returns whether the edit was reported as saved.
+fn try_edit(toggled: [Text], cache_pages: SmallCache) -> Bool {
+  arena.transact(
+    location(cache_pages),
+    (edit nodes) => for term in toggled {
+      if edits.remove(edit nodes, [Term(term)]).terms == 0 {
+        _ = edits.add(edit nodes, [Term(term)])
+      }
+    },
+  ) catch io.Error(_) {
+    return false
+  }
+
+  true
+}
+
+fn toggle(terms: Set<Text>, toggled: [Text]) -> Set<Text> {
+  var after = copy terms
+  for term in toggled {
+    if not after.add(term) { _ = after.swap_remove(term) }
+  }
+
+  after
+}
+
+// The terms that a reader finds. Its links have to be sound, and its scans exact.
+fn saved_terms() -> Set<Text> {
+  var nodes = arena.open_to_read(location()), terms = Set<Text>(), report = ""
+  audit.verify(edit nodes)
+  tree.each_term(edit nodes, term => _ = terms.add(term.utf8_lossy()))
+
+  var scanner = Scanner.new(edit nodes)
+  scanner.feed(edit nodes, script, hit => {
+    report.add("{hit.line}:{hit.column}\t{hit.offset}\t{hit.term.utf8_lossy()}\n")
+  })
+
+  expect report == model.search(terms, script)
+  terms
+}
+
+// Makes each attempt on a glossary that has one of the `possible` sets of terms.
+fn expect_survives(attempts: [Attempt], possible: [Set<Text>]) {
+  [attempt, ..] = attempts else {
+    // An edit with no fault finishes any recovery, and a power cut then loses nothing.
+    expect try_edit([], 4) and io.list_names("g") == ["glossary.pages"]
+    seen = saved_terms()
+    Disk.restart(0)
+    expect possible.has(seen) and saved_terms() == seen
+    return
+  }
+
+  match attempt.fault {
+    :kill(changes) => Disk.snapshot_at = changes
+    :power_cut(changes, _) => Disk.power_loss_after = changes
+    :disk_error(changes) => Disk.failing_changes = [changes]
+  }
+
+  is_saved = try_edit(attempt.toggled, attempt.cache_pages) and not Disk.has_snapshot()
+  if attempt.fault is :power_cut(_, seed) { Disk.restart(seed) }
+  (Disk.snapshot_at, Disk.failing_changes) = (-1, [])
+
+  edited = possible.map(terms => toggle(terms, attempt.toggled))
+  outcomes = if is_saved { edited } else { edited + possible }
+  with Fs, Disk, FileInfo, FileControl = Disk.at_snapshot() {
+    if attempt.is_then_read {
+      seen = saved_terms()
+      expect outcomes.has(seen)
+      expect_survives(attempts[1..], [seen])
+    } else {
+      expect_survives(attempts[1..], outcomes)
+    }
+  }
+}
+
+data Drawn {
+  words: List<Word>,
+  toggles_long_term: Bool,
+  cache_pages: SmallCache,
+  fault: Fault,
+  is_then_read: Bool,
+} where words.size <= 4
+
+type FewDrawn = List<Drawn> where it.size <= 6
+
+test "each of a run of faulty edits is all or nothing, and lasts once it's saved or seen" (
+  drawn: FewDrawn,
+) {
+  attempts = drawn.map(draw => Attempt {
+    toggled: draw.words.map(word => word.text())
+      + if draw.toggles_long_term { [long_term] } else { [] },
+    cache_pages: draw.cache_pages,
+    fault: draw.fault,
+    is_then_read: draw.is_then_read,
+  })
+
+  arena.create("g")
+  expect try_edit(["ab", "b"], 4)
+  expect_survives(attempts, [Set.of(["ab", "b"])])
+}
+
+fn fault_after(changes: Changes) -> Fault {
+  each(Fault.kill(changes), :power_cut(changes, u8(changes % 4)), :disk_error(changes))
+}
+
+test "a second fault at any point in the recovery from a first loses nothing" {
+  set_time_limit(120s)
+  arena.create("g")
+  expect try_edit(["ab", "b"], 4)
+
+  // The first edit adds a page, and the second frees its slots.
+  first = Attempt {
+    toggled: [long_term, "a"],
+    cache_pages: 4,
+    fault: fault_after(each(0..20)),
+    is_then_read: false,
+  }
+
+  second = Attempt { ..first, toggled: [long_term, "ba"], fault: fault_after(each(0..12)) }
+  expect_survives([first, second], [Set.of(["ab", "b"])])
+}
