@@ -40,6 +40,9 @@ pub fn Journal.write(edit self, number: PageNumber, edit page: [u8]) {
 
 // Reads a page's new version, or returns false if the edit didn't change that page.
 pub fn Journal.read(self, number: PageNumber, edit page: [u8]) -> Bool {
+  claim if succeeds { result == @positions.has(number) }
+  claim if succeeds and result { page.size == page_size and sealed_number(page) == number }
+
   position = @positions.get(number) else return false
   if read_sealed(@file, position, edit page) != number {
     fail Damaged { problem: "the journal's copy of page {number} fails its checksum" }
@@ -57,6 +60,7 @@ pub fn Journal.page_count(self) -> u32 {
 // Reads the page at a position in a file. Returns its number, or none if it's cut short or damaged.
 pub fn read_sealed(file: io.File, position: u32, edit page: [u8]) -> PageNumber? {
   require page.size == page_size
+  claim if succeeds and result is some(number) { sealed_number(page) == number }
 
   if file.read_at(offset_of(position), edit page) < page_size { return none }
   sealed_number(page)
@@ -83,9 +87,22 @@ pub fn Journal.commit(take self, folder: Path) {
   io.rename(draft_path(folder), journal_path(folder))
 }
 
+spec fn lists_all_read(positions: Map<PageNumber, u32>) -> Bool {
+  every read_sealed(_, position, _) returned sealed {
+    sealed is some(number) and (number == end_mark or positions.get(number) == position)
+  }
+}
+
 // Opens the committed journal, if there is one, and verifies all of it.
 pub fn open(folder: Path) -> Journal? {
   claim if succeeds and result is not none { io.sync(folder) returned _ }
+
+  // It lists every page before the end mark, each by the number that it was sealed with.
+  claim if succeeds and result is some(found) {
+    lists_all_read(found.positions) and any read_sealed(_, position, _) returned number {
+      number == end_mark and position == found.positions.size
+    }
+  }
 
   file = io.open(journal_path(folder)) catch io.Error { reason: :missing, .. } { return none }
 
@@ -95,6 +112,8 @@ pub fn open(folder: Path) -> Journal? {
 
   var positions = Map<PageNumber, u32>(), page = blank_page()
   loop {
+    invariant lists_all_read(positions)
+
     position = u32(positions.size)
     number = read_sealed(file, position, edit page)
       else fail Damaged { problem: "the journal is cut short or fails its checksum" }
@@ -113,6 +132,10 @@ pub fn open(folder: Path) -> Journal? {
   Journal { file, positions, old_page_count: page.load_le32(4) }
 }
 
+spec fn was_written(number: PageNumber) -> Bool {
+  any io.File.write_at(_, at, _) returned _ { at == offset_of(number) }
+}
+
 // Moves a committed edit into the page file, if there is one. It's safe to repeat after any
 // failure.
 pub fn checkpoint(folder: Path, pages: io.File) {
@@ -128,13 +151,42 @@ pub fn checkpoint(folder: Path, pages: io.File) {
   claim before io.remove(_, _) { io.File.write_at never failed }
   claim after io.File.sync(_) returned _ { io.File.write_at never called }
 
+  // Each write is of a whole page that was read from the journal, and goes to that page's place.
+  claim before io.File.write_at(file, at, bytes) {
+    file.name == pages.name
+      and any Journal.read(_, number, page) returned true {
+        bytes == page and at == offset_of(number) and sealed_number(bytes) == number
+      }
+  }
+
+  // No page is left out: the journal is only removed once each of its pages has been written.
+  claim open.calls.size <= 1
+  claim before io.remove(_, _) {
+    any open returned some(committed) {
+      every number, _ in committed.positions { was_written(number) }
+    }
+  }
+
+  // A journal that's there is finished, and nothing is cut off but what its edit added.
+  claim if succeeds {
+    after open returned some(_) { io.remove returned _ }
+  }
+
+  claim before io.File.resize(_, size) {
+    io.File.write_at never called
+      and any open returned some(committed) { size == offset_of(committed.old_page_count) }
+  }
+
   committed = open(folder) else return
 
   // After a failed sync, blocks that were new to a file may never be saved, even if they're written
   // again. Cutting them off first makes them new again.
   pages.resize(offset_of(committed.old_page_count))
   var page = blank_page()
-  for number in committed.positions.keys().sorted() {
+  numbers = committed.positions.keys().sorted()
+  for done, number in numbers {
+    invariant every i in 0..done { was_written(numbers[i]) }
+
     if not committed.read(number, edit page) { panic("the journal has the pages that it lists") }
     pages.write_at(offset_of(number), page)
   }

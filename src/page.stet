@@ -24,12 +24,17 @@ pub fn blank_page() -> List<u8> {
 }
 
 // Where the page at this position in a file begins.
-pub fn offset_of(position: u32) -> Int { Int(position) * page_size }
+pub fn offset_of(position: u32) -> Int {
+  claim result == 4096 * position
+
+  Int(position) * page_size
+}
 
 // Stamps a page with its number and its checksum, just before it's written.
 pub fn seal(edit page: [u8], number: PageNumber) {
   require page.size == page_size
   claim page[..payload_size] == (old page)[..payload_size]
+  claim sealed_number(page) == number
 
   page.store_le32(number_at, number)
   page.store_le32(checksum_at, crc.crc32c(0, page[..checksum_at]))
