@@ -1,9 +1,13 @@
 // The nodes, by id, in the pager's pages. Page 0 is a header, and the rest are rows of slots.
 import bytes { Bytes }
 import io
+import ./mirror {
+  Branch, Chain, Lists, Mark, Marks, Place, Rank, Shape, branch_of, chain_of, mark_of,
+}
 import ./node { Node, NodeId, Slot, root, slot_size }
 import ./page { Damaged, PageNumber, blank_page, payload_size }
 import ./pager { Location, Pager }
+import ./rules
 
 const slots_per_page = payload_size / slot_size
 const magic = "glossary 1\n"  // The number is the version of the pages' layout.
@@ -24,7 +28,43 @@ pub Full is Shown {
   fn text(self) -> LogLine { "the glossary has as many nodes as 32 bits can number" }
 }
 
-pub type Arena { pager: Pager, pub header: Header }
+pub type Arena {
+  pager: Pager,
+  pub header: Header,
+
+  // The mirror (see mirror.stet). Claims hold whatever it starts as, and no code can read it, so
+  // take it to start as what the pages hold. These defaults play no part.
+  pub readonly branches: ProofOnly<SpecMap<NodeId, Branch>> = proof_only(SpecMap()),
+  pub readonly chains: ProofOnly<SpecMap<NodeId, Chain>> = proof_only(SpecMap()),
+  pub readonly marks: ProofOnly<Marks> = proof_only(Marks { marks: SpecMap() }),
+  pub places: ProofOnly<SpecMap<NodeId, Place>> = proof_only(SpecMap()),
+  pub ranks: ProofOnly<SpecMap<NodeId, Rank>> = proof_only(SpecMap()),
+
+  // Every slot that has been read was as the mirror has it. Each claim about nodes is only made if
+  // this is still true, since it's only tested that the pager returns what was last written.
+  pub readonly reads_agree: ProofOnly<Bool> = proof_only(true),
+}
+
+pub spec fn Arena.shape(self) -> Shape { Shape { branches: @branches, places: @places } }
+
+pub spec fn Arena.lists(self) -> Lists {
+  Lists { chains: @chains, ranks: @ranks, root_followers: @header.root_followers }
+}
+
+pub spec fn Arena.is_machine(self) -> Bool { rules.is_machine(@shape(), @lists(), @marks) }
+
+// The node is in use, and the mirror has these values for it.
+pub spec fn Arena.holds(self, id: NodeId, node: Node) -> Bool {
+  @branches.get(id) == branch_of(node)
+    and @chains.get(id) == chain_of(node)
+    and @marks.marks.get(id) == mark_of(node)
+}
+
+// Nothing has been written since `before`.
+pub spec fn Arena.has_only_read(self, before: Arena) -> Bool {
+  identical(self, Arena { ..before, pager: @pager, reads_agree: @reads_agree })
+    and (before.reads_agree or not @reads_agree)
+}
 
 inline fn page_of(id: NodeId) -> PageNumber { 1 + (id - 1) / slots_per_page }
 inline fn start_of(id: NodeId) -> Int { Int((id - 1) % slots_per_page) * slot_size }
@@ -90,8 +130,17 @@ pub fn transact<E>(location: Location, change: fn(edit Arena) fails E | Damaged 
 pub fn Arena.page_count(self) -> Size { @pager.page_count() }
 
 pub inline fn Arena.slot(edit self, id: NodeId) -> Slot {
+  claim @has_only_read(old self)
+  claim if succeeds and @reads_agree {
+    if result is :used(found) { @holds(id, found) } else { not @branches.has(id) }
+  }
+
   if id > @header.slot_count { fail no_such_node(id) }
-  @pager.read(page_of(id), page => node.decode(page[start_of(id)..][..slot_size]))
+  slot = @pager.read(page_of(id), page => node.decode(page[start_of(id)..][..slot_size]))
+  @reads_agree = proof_only(
+    @reads_agree and if slot is :used(found) { @holds(id, found) } else { not @branches.has(id) }
+  )
+  slot
 }
 
 inline fn Arena.put(edit self, id: NodeId, slot: Slot) {
@@ -99,6 +148,14 @@ inline fn Arena.put(edit self, id: NodeId, slot: Slot) {
     page_of(id),
     (edit page) => node.encode(slot, edit page[start_of(id)..][..slot_size]),
   )
+
+  if slot is :used(stored) {
+    @branches = proof_only(mirror.with_part(@branches, id, branch_of(stored)))
+    @chains = proof_only(mirror.with_part(@chains, id, chain_of(stored)))
+    @marks = proof_only(Marks { marks: mirror.with_part(@marks.marks, id, mark_of(stored)) })
+  } else {
+    @branches = proof_only(@branches.without(id))
+  }
 }
 
 fn no_such_node(id: NodeId) -> Damaged {
@@ -106,6 +163,9 @@ fn no_such_node(id: NodeId) -> Damaged {
 }
 
 pub inline fn Arena.get(edit self, id: NodeId) -> Node {
+  claim @has_only_read(old self)
+  claim if succeeds and @reads_agree { @holds(id, result) }
+
   :used(found) = @slot(id) else fail no_such_node(id)
   found
 }

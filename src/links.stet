@@ -5,12 +5,48 @@
 import ./arena { Arena }
 import ./node { NodeId, root }
 import ./page { Damaged }
-import ./tree { Entry, entry }
+import ./proofs/endings
+import ./rules { ends, fallbacks_are_right, is_longest_ending, is_right_fallback }
+import ./tree { Entry, entry, is_current }
 
 // Returns the node for the longest ending of this node's string and one more letter.
 pub inline fn advance(edit arena: Arena, from: Entry, letter: u8) -> Entry {
+  spec shape = (old arena).shape()
+  spec given = shape.is_tree()
+    and is_current(old arena, from)
+    and fallbacks_are_right(shape, (old arena).lists(), from.node.depth)
+  claim arena.has_only_read(old arena)
+  claim if succeeds and arena.reads_agree and given {
+    is_current(arena, result)
+      and is_longest_ending(shape, shape.string(from.id) + [letter], result.id)
+  }
+
+  proof if given {
+    endings.all_node_facts(shape)
+    endings.endings_grow(shape, shape.string(from.id), letter)
+  }
+
   var at = from
   loop {
+    // No longer ending has a child for the letter.
+    invariant arena.has_only_read(old arena)
+    invariant if arena.reads_agree and given {
+      is_current(arena, at)
+        and ends(shape, from.id, at.id)
+        and at.node.depth <= from.node.depth
+        and every longer: NodeId {
+          if shape.has(longer)
+              and ends(shape, from.id, longer)
+              and shape.depth(longer) > at.node.depth {
+            not shape.has_child(longer, letter)
+          }
+        }
+    }
+
+    proof if arena.reads_agree and given {
+      endings.endings_nest(shape, shape.string(from.id), at.id)
+    }
+
     if tree.child(edit arena, at, letter) is some(next) { return next }
     if at.id == root { return at }
     at = ending(edit arena, at, at.node.fallback)

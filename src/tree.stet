@@ -4,6 +4,7 @@
 // to the zero or the one sibling by each bit of the letter in turn. So a node has a fixed size, and
 // a child is found in at most nine reads, however many there are.
 import ./arena { Arena }
+import ./mirror { Shape, goes_to_zero, share_path }
 import ./node { Node, NodeId, root }
 import ./page { Damaged }
 
@@ -21,10 +22,73 @@ fn tangled(parent: NodeId) -> Damaged {
   Damaged { problem: "the children of node {parent} are tangled" }
 }
 
+// What hangs from a hook.
+spec fn link_at(shape: Shape, hook: Hook) -> NodeId? {
+  match hook {
+    :first_child(owner) => shape.branch(owner).first_child
+    :zero_sibling(owner) => shape.branch(owner).zero_sibling
+    :one_sibling(owner) => shape.branch(owner).one_sibling
+  }
+}
+
+// The level of whatever hangs from a hook.
+spec fn level_at(shape: Shape, hook: Hook) -> Int {
+  match hook {
+    :first_child(_) => 0
+    :zero_sibling(owner) | :one_sibling(owner) => shape.level(owner) + 1
+  }
+}
+
+// The search for a letter among a node's children passes this hook.
+spec fn is_on_path(shape: Shape, hook: Hook, parent: NodeId, letter: u8) -> Bool {
+  match hook {
+    :first_child(owner) => owner == parent
+    :zero_sibling(owner) | :one_sibling(owner) => shape.is_child(owner, parent)
+      and share_path(shape.letter(owner), letter, shape.level(owner))
+      and goes_to_zero(letter, shape.level(owner)) == (hook is :zero_sibling(_))
+  }
+}
+
+// The entry is up to date.
+pub spec fn is_current(arena: Arena, entry: Entry) -> Bool { arena.holds(entry.id, entry.node) }
+
+// `found` is the node's child for a letter, and is only none if it has no such child.
+pub spec fn is_lookup(arena: Arena, parent: NodeId, letter: u8, found: Entry?) -> Bool {
+  if found is some(child) {
+    is_current(arena, child)
+      and arena.shape().is_child(child.id, parent)
+      and child.node.letter == letter
+  } else {
+    not arena.shape().has_child(parent, letter)
+  }
+}
+
 // Returns the hook where the child with this letter belongs, and the child if it's there.
 inline fn locate(edit arena: Arena, parent: Entry, letter: u8) -> (Hook, Entry?) {
+  spec shape = (old arena).shape()
+  spec given = shape.is_tree() and is_current(old arena, parent)
+  claim arena.has_only_read(old arena)
+  claim if succeeds and arena.reads_agree and given {
+    is_on_path(shape, result.0, parent.id, letter)
+      and level_at(shape, result.0) < max_levels
+      and link_at(shape, result.0) == result.1?.id
+      and is_lookup(arena, parent.id, letter, result.1)
+  }
+
   var hook = Hook.first_child(parent.id), next = parent.node.first_child, bits = letter
-  for _ in 0..max_levels {
+  for level in 0..max_levels {
+    invariant arena.has_only_read(old arena) and bits == mirror.shifted(letter, level)
+    invariant if arena.reads_agree and given {
+      is_on_path(shape, hook, parent.id, letter)
+        and level_at(shape, hook) == level
+        and link_at(shape, hook) == next
+        and every id: NodeId {
+          if shape.is_child(id, parent.id) and shape.letter(id) == letter {
+            shape.level(id) >= level
+          }
+        }
+    }
+
     id = next else return (hook, none)
     found = entry(edit arena, id)
     if found.node.letter == letter { return (hook, found) }
@@ -39,6 +103,14 @@ inline fn locate(edit arena: Arena, parent: Entry, letter: u8) -> (Hook, Entry?)
 }
 
 pub inline fn child(edit arena: Arena, parent: Entry, letter: u8) -> Entry? {
+  claim arena.has_only_read(old arena)
+  claim if succeeds
+      and arena.reads_agree
+      and arena.shape().is_tree()
+      and is_current(arena, parent) {
+    is_lookup(arena, parent.id, letter, result)
+  }
+
   locate(edit arena, parent, letter).1
 }
 

@@ -1,0 +1,178 @@
+// The nodes as proofs see them. None of this is built into the program.
+//
+// The arena mirrors each node that it stores, in three parts, so that a write to one part plainly
+// keeps what was proved of the others. See `Arena.reads_agree` for what ties it to the pages.
+import ./node { Node, NodeId, root }
+
+// A node's place in the letter tree. Only the nodes that are in use have one.
+pub data Branch {
+  letter: u8 = 0,
+  depth: u32 = 0,
+  first_child: NodeId? = none,
+  zero_sibling: NodeId? = none,
+  one_sibling: NodeId? = none,
+}
+
+// Its fallback and reverse links.
+pub data Chain {
+  letter: u8 = 0,
+  fallback: NodeId = root,
+  first: NodeId? = none,
+  next: NodeId? = none,
+  previous: NodeId? = none,
+}
+
+// The terms that end at it.
+pub data Mark { is_term: Bool = false, shorter_term: NodeId? = none }
+
+// What isn't stored. `level` counts the sibling links from its parent's first child to it.
+pub data Place { string: List<u8> = [], parent: NodeId = root, level: u8 = 0 }
+
+pub spec fn branch_of(node: Node) -> Branch {
+  Branch {
+    letter: node.letter,
+    depth: node.depth,
+    first_child: node.first_child,
+    zero_sibling: node.zero_sibling,
+    one_sibling: node.one_sibling,
+  }
+}
+
+pub spec fn chain_of(node: Node) -> Chain {
+  Chain {
+    letter: node.letter,
+    fallback: node.fallback,
+    first: node.first_follower,
+    next: node.next_follower,
+    previous: node.previous_follower,
+  }
+}
+
+pub spec fn mark_of(node: Node) -> Mark {
+  Mark { is_term: node.is_term, shorter_term: node.shorter_term }
+}
+
+pub spec data Shape { branches: SpecMap<NodeId, Branch>, places: SpecMap<NodeId, Place> }
+
+pub spec fn Shape.has(self, id: NodeId) -> Bool { @branches.has(id) }
+pub spec fn Shape.branch(self, id: NodeId) -> Branch { @branches.get(id) else Branch {} }
+pub spec fn Shape.place(self, id: NodeId) -> Place { @places.get(id) else Place {} }
+pub spec fn Shape.string(self, id: NodeId) -> [u8] { @place(id).string }
+pub spec fn Shape.parent(self, id: NodeId) -> NodeId { @place(id).parent }
+pub spec fn Shape.level(self, id: NodeId) -> Int { @place(id).level }
+pub spec fn Shape.letter(self, id: NodeId) -> u8 { @branch(id).letter }
+pub spec fn Shape.depth(self, id: NodeId) -> Int { @branch(id).depth }
+
+pub spec fn Shape.is_child(self, id: NodeId, parent: NodeId) -> Bool {
+  @has(id) and id != root and @parent(id) == parent
+}
+
+pub spec fn Shape.has_child(self, parent: NodeId, letter: u8) -> Bool {
+  any id: NodeId { @is_child(id, parent) and @letter(id) == letter }
+}
+
+// The nodes spell different strings, each of which is its parent's and one more letter.
+pub spec fn Shape.spells_strings(self) -> Bool {
+  opaque
+  @has(root)
+    and @string(root).size == 0
+    and (every id: NodeId {
+      if @has(id) { @depth(id) == @string(id).size }
+    })
+    and (every id: NodeId {
+      if @has(id) and id != root {
+        @has(@parent(id)) and @string(id) == @string(@parent(id)) + [@letter(id)]
+      }
+    })
+    and every a: NodeId {
+      every b: NodeId {
+        if @has(a) and @has(b) and @string(a) == @string(b) { a == b }
+      }
+    }
+}
+
+pub spec fn shifted(letter: u8, level: Int) -> u8 {
+  if level <= 0 { letter } else { shifted(letter, level - 1) >> 1 }
+}
+
+// Which sibling the search for a letter goes to from this level.
+pub spec fn goes_to_zero(letter: u8, level: Int) -> Bool {
+  opaque
+  (shifted(letter, level) & 1) == 0
+}
+
+// The searches for two letters go the same way as far as this level.
+pub spec fn share_path(a: u8, b: u8, level: Int) -> Bool {
+  every above in 0..level { goes_to_zero(a, above) == goes_to_zero(b, above) }
+}
+
+pub spec fn Shape.sibling(self, id: NodeId, is_zero: Bool) -> NodeId? {
+  if is_zero { @branch(id).zero_sibling } else { @branch(id).one_sibling }
+}
+
+// Each link among a node's children leads to one of them, on the path for its letter.
+pub spec fn Shape.siblings_are_in_order(self) -> Bool {
+  (every id: NodeId {
+    if @has(id) and @branch(id).first_child is some(first) {
+      @is_child(first, id) and @level(first) == 0
+    }
+  })
+    and every id: NodeId {
+      every is_zero: Bool {
+        if @has(id) and id != root and @sibling(id, is_zero) is some(next) {
+          @is_child(next, @parent(id))
+            and @level(next) == @level(id) + 1
+            and share_path(@letter(id), @letter(next), @level(id))
+            and goes_to_zero(@letter(next), @level(id)) == is_zero
+        }
+      }
+    }
+}
+
+// The path to a child is never broken.
+pub spec fn Shape.siblings_are_linked(self) -> Bool {
+  (every id: NodeId {
+    if @has(id) and id != root { @branch(@parent(id)).first_child is not none }
+  })
+    and every a: NodeId {
+      every b: NodeId {
+        if @has(a)
+            and a != root
+            and @is_child(b, @parent(a))
+            and a != b
+            and @level(a) <= @level(b)
+            and share_path(@letter(a), @letter(b), @level(a)) {
+          @level(a) < @level(b) and @sibling(a, goes_to_zero(@letter(b), @level(a))) is not none
+        }
+      }
+    }
+}
+
+pub spec fn Shape.is_tree(self) -> Bool {
+  opaque
+  @spells_strings() and @siblings_are_in_order() and @siblings_are_linked()
+}
+
+pub spec data Marks { marks: SpecMap<NodeId, Mark> }
+
+pub spec fn Marks.mark(self, id: NodeId) -> Mark { @marks.get(id) else Mark {} }
+pub spec fn Marks.is_term(self, id: NodeId) -> Bool { @mark(id).is_term }
+
+pub spec data Rank { value: Int }
+
+pub spec data Lists {
+  chains: SpecMap<NodeId, Chain>,
+  ranks: SpecMap<NodeId, Rank>,
+  root_followers: Map<u8, NodeId>,
+}
+
+pub spec fn Lists.chain(self, id: NodeId) -> Chain { @chains.get(id) else Chain {} }
+pub spec fn Lists.fallback(self, id: NodeId) -> NodeId { @chain(id).fallback }
+
+pub spec fn with_part<T: Equal>(
+  parts: SpecMap<NodeId, T>,
+  id: NodeId,
+  part: T,
+) -> SpecMap<NodeId, T> {
+  if parts.get(id) == part { parts } else { parts.with_entry(id, part) }
+}
