@@ -2,7 +2,7 @@
 import bytes { Bytes }
 import io
 import ./mirror {
-  Branch, Chain, Lists, Mark, Marks, Place, Rank, Shape, branch_of, chain_of, mark_of,
+  Branch, Chain, Lists, Mark, Marks, Place, Rank, Shape, branch_of, chain_of, mark_of, with_part,
 }
 import ./node { Node, NodeId, Slot, root, slot_size }
 import ./page { Damaged, PageNumber, blank_page, payload_size }
@@ -50,6 +50,15 @@ pub spec fn Arena.shape(self) -> Shape { Shape { branches: @branches, places: @p
 pub spec fn Arena.lists(self) -> Lists {
   Lists { chains: @chains, ranks: @ranks, root_followers: @header.root_followers }
 }
+
+// No node is in a slot that's still to be handed out.
+pub spec fn Arena.is_numbered(self) -> Bool {
+  every id: NodeId {
+    if @branches.has(id) { id <= @header.slot_count }
+  }
+}
+
+pub spec fn Arena.is_tree(self) -> Bool { @shape().is_tree() and @is_numbered() }
 
 pub spec fn Arena.is_machine(self) -> Bool { rules.is_machine(@shape(), @lists(), @marks) }
 
@@ -150,9 +159,9 @@ inline fn Arena.put(edit self, id: NodeId, slot: Slot) {
   )
 
   if slot is :used(stored) {
-    @branches = proof_only(mirror.with_part(@branches, id, branch_of(stored)))
-    @chains = proof_only(mirror.with_part(@chains, id, chain_of(stored)))
-    @marks = proof_only(Marks { marks: mirror.with_part(@marks.marks, id, mark_of(stored)) })
+    @branches = proof_only(with_part(@branches, id, branch_of(stored)))
+    @chains = proof_only(with_part(@chains, id, chain_of(stored)))
+    @marks = proof_only(Marks { marks: with_part(@marks.marks, id, mark_of(stored)) })
   } else {
     @branches = proof_only(@branches.without(id))
   }
@@ -178,6 +187,18 @@ pub inline fn Arena.update(edit self, id: NodeId, change: fn(edit Node)) {
 
 // Stores a new node, in a freed slot if there is one.
 pub fn Arena.allocate(edit self, new: Node) -> NodeId {
+  // It never takes the slot of a node that's in use.
+  claim if succeeds and @reads_agree and (old self).is_numbered() {
+    not (old @branches).has(result) and @is_numbered()
+  }
+
+  claim if @reads_agree { old @reads_agree }
+  claim if succeeds {
+    identical(@branches, with_part(old @branches, result, branch_of(new)))
+      and identical(@chains, with_part(old @chains, result, chain_of(new)))
+      and identical(@marks.marks, with_part(old @marks.marks, result, mark_of(new)))
+  }
+
   id = if @header.first_free is some(free) {
     :free(next) = @slot(free) else fail Damaged { problem: "node {free} is both free and in use" }
     @header.first_free = next
@@ -195,6 +216,10 @@ pub fn Arena.allocate(edit self, new: Node) -> NodeId {
 
 pub fn Arena.free(edit self, id: NodeId) {
   require id != root
+  claim if succeeds { identical(@branches, (old @branches).without(id)) }
+  claim if succeeds {
+    identical(@lists(), (old self).lists()) and identical(@marks, old @marks)
+  }
 
   @put(id, :free(@header.first_free))
   @header.first_free = id

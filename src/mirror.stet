@@ -153,6 +153,23 @@ pub spec fn Shape.is_tree(self) -> Bool {
   @spells_strings() and @siblings_are_in_order() and @siblings_are_linked()
 }
 
+pub spec fn Shape.is_leaf(self, id: NodeId) -> Bool {
+  @has(id) and id != root and every other: NodeId { not @is_child(other, id) }
+}
+
+// It has the nodes of a smaller tree, with the same strings, and one more.
+pub spec fn Shape.extends(self, smaller: Shape, leaf: NodeId) -> Bool {
+  @is_leaf(leaf) and not smaller.has(leaf) and every id: NodeId {
+    if id != leaf {
+      @has(id) == smaller.has(id)
+        and @string(id) == smaller.string(id)
+        and @parent(id) == smaller.parent(id)
+        and @letter(id) == smaller.letter(id)
+        and @depth(id) == smaller.depth(id)
+    }
+  }
+}
+
 pub spec data Marks { marks: SpecMap<NodeId, Mark> }
 
 pub spec fn Marks.mark(self, id: NodeId) -> Mark { @marks.get(id) else Mark {} }

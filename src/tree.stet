@@ -3,8 +3,10 @@
 // A node's children form a digital search tree. To find a letter, start at the first child, and go
 // to the zero or the one sibling by each bit of the letter in turn. So a node has a fixed size, and
 // a child is found in at most nine reads, however many there are.
+part proofs/siblings
+
 import ./arena { Arena }
-import ./mirror { Shape, goes_to_zero, share_path }
+import ./mirror { Branch, Chain, Mark, Place, Shape, with_part, goes_to_zero, share_path }
 import ./node { Node, NodeId, root }
 import ./page { Damaged }
 
@@ -20,33 +22,6 @@ pub inline fn entry(edit arena: Arena, id: NodeId) -> Entry { Entry { id, node: 
 
 fn tangled(parent: NodeId) -> Damaged {
   Damaged { problem: "the children of node {parent} are tangled" }
-}
-
-// What hangs from a hook.
-spec fn link_at(shape: Shape, hook: Hook) -> NodeId? {
-  match hook {
-    :first_child(owner) => shape.branch(owner).first_child
-    :zero_sibling(owner) => shape.branch(owner).zero_sibling
-    :one_sibling(owner) => shape.branch(owner).one_sibling
-  }
-}
-
-// The level of whatever hangs from a hook.
-spec fn level_at(shape: Shape, hook: Hook) -> Int {
-  match hook {
-    :first_child(_) => 0
-    :zero_sibling(owner) | :one_sibling(owner) => shape.level(owner) + 1
-  }
-}
-
-// The search for a letter among a node's children passes this hook.
-spec fn is_on_path(shape: Shape, hook: Hook, parent: NodeId, letter: u8) -> Bool {
-  match hook {
-    :first_child(owner) => owner == parent
-    :zero_sibling(owner) | :one_sibling(owner) => shape.is_child(owner, parent)
-      and share_path(shape.letter(owner), letter, shape.level(owner))
-      and goes_to_zero(letter, shape.level(owner)) == (hook is :zero_sibling(_))
-  }
 }
 
 // The entry is up to date.
@@ -115,6 +90,11 @@ pub inline fn child(edit arena: Arena, parent: Entry, letter: u8) -> Entry? {
 }
 
 fn hang(edit arena: Arena, hook: Hook, id: NodeId?) {
+  claim if arena.reads_agree { old arena.reads_agree }
+  claim if succeeds and arena.reads_agree {
+    has_only_rehung(arena, old arena) and is_rehung(arena.shape(), (old arena).shape(), hook, id)
+  }
+
   match hook {
     :first_child(owner) => arena.update(owner, (edit node) => node.first_child = id)
     :zero_sibling(owner) => arena.update(owner, (edit node) => node.zero_sibling = id)
@@ -124,14 +104,53 @@ fn hang(edit arena: Arena, hook: Hook, id: NodeId?) {
 
 // Gives a node a child for a letter that it has none for.
 pub fn add_child(edit arena: Arena, parent: Entry, letter: u8) -> NodeId {
+  spec before = (old arena).shape()
+  spec given = (old arena).is_tree() and is_current(old arena, parent)
+  claim if arena.reads_agree { old arena.reads_agree }
+  claim if succeeds and arena.reads_agree and given {
+    arena.is_tree()
+      and arena.shape().extends(before, result)
+      and arena.shape().parent(result) == parent.id
+      and arena.shape().letter(result) == letter
+  }
+
+  // It has no links yet, and no other node's have changed.
+  claim if succeeds and arena.reads_agree {
+    identical(arena.chains, with_part(old arena.chains, result, Chain { letter }))
+      and identical(arena.marks.marks, with_part(old arena.marks.marks, result, Mark {}))
+      and identical(arena.ranks, old arena.ranks)
+      and identical(arena.header.root_followers, old arena.header.root_followers)
+  }
+
   (hook, none) = locate(edit arena, parent, letter) else panic("the child is there already")
   id = arena.allocate(Node { letter, depth: parent.node.depth + 1 })
   hang(edit arena, hook, id)
+
+  arena.places = proof_only(arena.places.with_entry(id, place_at(before, hook, parent.id, letter)))
+  proof if arena.reads_agree and given {
+    adding_keeps_tree(before, arena.shape(), hook, parent.id, letter, id)
+  }
+
   id
 }
 
 // Frees a child. Nothing may fall back to it any more.
 pub fn remove_child(edit arena: Arena, parent: Entry, letter: u8) {
+  spec before = (old arena).shape()
+  spec given = (old arena).is_tree() and is_current(old arena, parent)
+  claim if arena.reads_agree { old arena.reads_agree }
+  claim if succeeds and arena.reads_agree and given {
+    arena.is_tree() and every id: NodeId {
+      if before.is_child(id, parent.id) and before.letter(id) == letter {
+        before.extends(arena.shape(), id)
+      }
+    }
+  }
+
+  claim if succeeds and arena.reads_agree {
+    identical(arena.lists(), (old arena).lists()) and identical(arena.marks, old arena.marks)
+  }
+
   (hook, some(leaving)) = locate(edit arena, parent, letter) else panic("the child isn't there")
   if leaving.node.is_needed() { panic("a term needs this node") }
 
@@ -139,16 +158,43 @@ pub fn remove_child(edit arena: Arena, parent: Entry, letter: u8) {
   (last_hook, last) = last_sibling_below(edit arena, parent.id, hook, leaving)
   hang(edit arena, last_hook, none)
   if last != leaving.id {
-    replaced = arena.get(leaving.id)
-    arena.update(last, (edit node) => {
-      node.zero_sibling = replaced.zero_sibling
-      node.one_sibling = replaced.one_sibling
-    })
-
+    take_over_siblings(edit arena, last, leaving.id)
     hang(edit arena, hook, last)
+    arena.places = proof_only(
+      arena.places.with_entry(last, Place {
+        ..before.place(last),
+        level: before.place(leaving.id).level,
+      })
+    )
   }
 
   arena.free(leaving.id)
+  proof if arena.reads_agree and given {
+    removing_keeps_tree(before, arena.shape(), hook, leaving.id, last_hook, last)
+  }
+}
+
+fn take_over_siblings(edit arena: Arena, heir: NodeId, leaving: NodeId) {
+  spec before = (old arena).shape()
+  claim if arena.reads_agree { old arena.reads_agree }
+  claim if succeeds and arena.reads_agree {
+    has_only_rehung(arena, old arena)
+      and before.has(heir)
+      and identical(
+        arena.branches,
+        with_part(
+          before.branches,
+          heir,
+          with_siblings_of(before.branch(heir), before.branch(leaving)),
+        ),
+      )
+  }
+
+  replaced = arena.get(leaving)
+  arena.update(heir, (edit node) => {
+    node.zero_sibling = replaced.zero_sibling
+    node.one_sibling = replaced.one_sibling
+  })
 }
 
 // Goes down from a child to one that has no siblings below it, and returns that with its hook.
@@ -158,8 +204,24 @@ fn last_sibling_below(
   start_hook: Hook,
   start: Entry,
 ) -> (Hook, NodeId) {
+  spec shape = (old arena).shape()
+  spec given =
+    shape.is_tree() and is_current(old arena, start) and hangs_from(shape, start.id, start_hook)
+  claim arena.has_only_read(old arena)
+  claim if succeeds and arena.reads_agree and given {
+    hangs_from(shape, result.1, result.0)
+      and is_below(shape, result.1, start.id)
+      and has_no_siblings(shape, result.1)
+  }
+
   var hook = start_hook, at = start
   for _ in 0..max_levels {
+    invariant arena.has_only_read(old arena)
+    invariant if arena.reads_agree and given {
+      is_current(arena, at) and hangs_from(shape, at.id, hook) and is_below(shape, at.id, start.id)
+    }
+
+    proof if arena.reads_agree and given { one_level_down(shape, at.id) }
     next = at.node.zero_sibling else at.node.one_sibling else return (hook, at.id)
     hook = if at.node.zero_sibling is none { :one_sibling(at.id) } else { :zero_sibling(at.id) }
     at = entry(edit arena, next)
