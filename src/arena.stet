@@ -69,6 +69,16 @@ pub spec fn Arena.holds(self, id: NodeId, node: Node) -> Bool {
     and @marks.marks.get(id) == mark_of(node)
 }
 
+// The letter tree is as it was `before`.
+pub spec fn Arena.keeps_tree(self, before: Arena) -> Bool {
+  identical(@shape(), before.shape()) and @header.slot_count == before.header.slot_count
+}
+
+// Only fallback and reverse links have changed since `before`.
+pub spec fn Arena.has_only_relinked(self, before: Arena) -> Bool {
+  @keeps_tree(before) and identical(@marks, before.marks)
+}
+
 // Nothing has been written since `before`.
 pub spec fn Arena.has_only_read(self, before: Arena) -> Bool {
   identical(self, Arena { ..before, pager: @pager, reads_agree: @reads_agree })

@@ -6,6 +6,7 @@ import ./arena { Arena }
 import ./node { NodeId, root }
 import ./page { Damaged }
 import ./proofs/endings
+import ./proofs/followers
 import ./rules { ends, fallbacks_are_right, is_longest_ending, is_right_fallback }
 import ./tree { Entry, entry, is_current }
 
@@ -159,12 +160,27 @@ pub fn followers_from(edit arena: Arena, first: NodeId?) -> List<NodeId> {
 }
 
 fn redirect(edit arena: Arena, id: NodeId, fallback: NodeId) {
+  spec before = (old arena).lists()
+  claim if arena.reads_agree { old arena.reads_agree }
+  claim if succeeds and arena.reads_agree { arena.has_only_relinked(old arena) }
+  claim if succeeds and arena.reads_agree and before.are_sound() and before.is_linked(id) {
+    arena.lists().are_sound() and arena.lists().has_moved(before, id, fallback)
+  }
+
   unfollow(edit arena, id)
   follow(edit arena, id, fallback)
 }
 
 // Sets a node's fallback, and puts it first among that node's followers.
 fn follow(edit arena: Arena, id: NodeId, fallback: NodeId) {
+  spec before = (old arena).lists()
+  spec given = before.are_sound() and not before.is_linked(id)
+  claim if arena.reads_agree { old arena.reads_agree }
+  claim if succeeds and arena.reads_agree { arena.has_only_relinked(old arena) }
+  claim if succeeds and arena.reads_agree and given {
+    arena.lists().are_sound() and arena.lists().has_moved(before, id, fallback)
+  }
+
   next = replace_first_follower(edit arena, fallback, arena.get(id).letter, id)
   if next is some(second) {
     arena.update(second, (edit node) => node.previous_follower = id)
@@ -175,10 +191,23 @@ fn follow(edit arena: Arena, id: NodeId, fallback: NodeId) {
     node.previous_follower = none
     node.next_follower = next
   })
+
+  arena.ranks = proof_only(arena.ranks.with_entry(id, followers.rank_above(before, next)))
+  proof if arena.reads_agree and given {
+    followers.joining_keeps_lists(before, arena.lists(), id, fallback)
+  }
 }
 
 // Takes a node out of its fallback's followers.
 fn unfollow(edit arena: Arena, id: NodeId) {
+  spec before = (old arena).lists()
+  spec given = before.are_sound() and before.is_linked(id)
+  claim if arena.reads_agree { old arena.reads_agree }
+  claim if succeeds and arena.reads_agree { arena.has_only_relinked(old arena) }
+  claim if succeeds and arena.reads_agree and given {
+    arena.lists().are_sound() and arena.lists().has_moved(before, id, none)
+  }
+
   leaving = arena.get(id)
   if leaving.next_follower is some(next) {
     arena.update(next, (edit node) => node.previous_follower = leaving.previous_follower)
@@ -189,12 +218,22 @@ fn unfollow(edit arena: Arena, id: NodeId) {
   } else {
     _ = replace_first_follower(edit arena, leaving.fallback, leaving.letter, leaving.next_follower)
   }
+
+  arena.ranks = proof_only(arena.ranks.without(id))
+  proof if arena.reads_agree and given { followers.leaving_keeps_lists(before, arena.lists(), id) }
 }
 
 // Sets the start of the list that a follower with this letter belongs in, and returns the old one.
 // The root has a list for each letter, or else a term with a new first letter would visit every
 // node.
 fn replace_first_follower(edit arena: Arena, owner: NodeId, letter: u8, first: NodeId?) -> NodeId? {
+  claim if arena.reads_agree { old arena.reads_agree }
+  claim if succeeds and arena.reads_agree {
+    arena.has_only_relinked(old arena)
+      and result == (old arena).lists().first(owner, letter)
+      and followers.has_new_first(arena.lists(), (old arena).lists(), owner, letter, first)
+  }
+
   if owner == root {
     before = arena.header.root_followers.swap_remove(letter)
     if first is some(id) { arena.header.root_followers[letter] = id }

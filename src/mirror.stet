@@ -175,6 +175,8 @@ pub spec data Marks { marks: SpecMap<NodeId, Mark> }
 pub spec fn Marks.mark(self, id: NodeId) -> Mark { @marks.get(id) else Mark {} }
 pub spec fn Marks.is_term(self, id: NodeId) -> Bool { @mark(id).is_term }
 
+// A follower that's nearer the start of its list has a higher rank, so a list can't be a loop. Only
+// the nodes that are in a list have one.
 pub spec data Rank { value: Int }
 
 pub spec data Lists {
@@ -186,6 +188,80 @@ pub spec data Lists {
 pub spec fn Lists.chain(self, id: NodeId) -> Chain { @chains.get(id) else Chain {} }
 pub spec fn Lists.fallback(self, id: NodeId) -> NodeId { @chain(id).fallback }
 
+pub spec fn Lists.is_linked(self, id: NodeId) -> Bool { @ranks.has(id) }
+pub spec fn Lists.rank(self, id: NodeId) -> Int { (@ranks.get(id) else Rank { value: 0 }).value }
+
+// The start of the list for this node's followers with this letter. Only the root has more than
+// one.
+pub spec fn Lists.first(self, owner: NodeId, letter: u8) -> NodeId? {
+  if owner == root { @root_followers.get(letter) } else { @chain(owner).first }
+}
+
+pub spec fn Lists.is_in(self, id: NodeId, owner: NodeId, letter: u8) -> Bool {
+  @is_linked(id) and @fallback(id) == owner and (owner != root or @chain(id).letter == letter)
+}
+
+pub spec fn Lists.is_beside(self, id: NodeId, other: NodeId) -> Bool {
+  @is_linked(other) and @is_in(id, @fallback(other), @chain(other).letter)
+}
+
+// Each link of a list leads to another node in it, which links back.
+pub spec fn Lists.are_doubly_linked(self) -> Bool {
+  (every owner: NodeId {
+    every letter: u8 {
+      if @first(owner, letter) is some(first) {
+        @is_in(first, owner, letter) and @chain(first).previous is none
+      }
+    }
+  })
+    and (every id: NodeId {
+      if @is_linked(id) and @chain(id).next is some(next) {
+        @is_beside(next, id) and @chain(next).previous == id and @rank(next) < @rank(id)
+      }
+    })
+    and every id: NodeId {
+      if @is_linked(id) {
+        if @chain(id).previous is some(previous) {
+          @is_beside(previous, id) and @chain(previous).next == id
+        } else {
+          @first(@fallback(id), @chain(id).letter) == id
+        }
+      }
+    }
+}
+
+// Going down a list passes over none of the nodes that belong in it.
+pub spec fn Lists.skip_nothing(self) -> Bool {
+  (every id: NodeId {
+    if @is_linked(id) {
+      @first(@fallback(id), @chain(id).letter) is some(first) and @rank(id) <= @rank(first)
+    }
+  })
+    and every id: NodeId {
+      every later: NodeId {
+        if @is_beside(later, id) and later != id and @rank(later) <= @rank(id) {
+          @rank(later) < @rank(id) and @chain(id).next is some(next) and @rank(later) <= @rank(next)
+        }
+      }
+    }
+}
+
+pub spec fn Lists.are_sound(self) -> Bool {
+  opaque
+  @are_doubly_linked() and @skip_nothing()
+}
+
+// One node has joined the followers of another, or with none has left its list.
+pub spec fn Lists.has_moved(self, before: Lists, moved: NodeId, fallback: NodeId?) -> Bool {
+  every id: NodeId {
+    @chain(id).letter == before.chain(id).letter
+      and @is_linked(id) == (if id == moved { fallback is not none } else { before.is_linked(id) })
+      and @fallback(id)
+        == if id == moved and fallback is some(owner) { owner } else { before.fallback(id) }
+  }
+}
+
+// Writing what's there already leaves the very same map.
 pub spec fn with_part<T: Equal>(
   parts: SpecMap<NodeId, T>,
   id: NodeId,
