@@ -6,6 +6,7 @@ import ./model { Word }
 import ./node { NodeId }
 import ./pager { Location }
 import ./tree { Entry }
+import ./walks
 
 with Fs, Disk, FileInfo, FileControl = FakeDisk.new()
 
@@ -59,7 +60,7 @@ fn expect_holds(edit nodes: Arena, terms: Set<Text>) {
       [entry.node.first_follower]
     }
 
-    linked = firsts.flat_map(first => links.followers_from(edit nodes, first))
+    linked = firsts.flat_map(first => walks.followers_from(edit nodes, first))
     expect linked.sorted() == (followers.get(entry.id) else Set()).keys().sorted()
   }
 }

@@ -9,6 +9,7 @@ import ./proofs/endings
 import ./proofs/followers
 import ./rules { ends, fallbacks_are_right, is_longest_ending, is_right_fallback }
 import ./tree { Entry, entry, is_current }
+import ./walks { Walk, followers_from }
 
 // Returns the node for the longest ending of this node's string and one more letter.
 pub inline fn advance(edit arena: Arena, from: Entry, letter: u8) -> Entry {
@@ -109,12 +110,14 @@ fn nodes_to_redirect(edit arena: Arena, parent: Entry, letter: u8) -> List<NodeI
     return followers_from(edit arena, arena.header.root_followers.get(letter))
   }
 
-  var affected = List<NodeId>()
-  walk(edit arena, parent.node.first_follower, (edit nodes, follower) => {
-    found = tree.child(edit nodes, follower, letter) else return true
-    affected.push(found.id)
-    false
-  })
+  var affected = List<NodeId>(), walk = Walk.new(parent.node.first_follower)
+  while walk.step(edit arena) is some(follower) {
+    if tree.child(edit arena, follower, letter) is some(found) {
+      affected.push(found.id)
+    } else {
+      walk.descend(follower)
+    }
+  }
 
   affected
 }
@@ -124,39 +127,11 @@ fn nodes_to_redirect(edit arena: Arena, parent: Entry, letter: u8) -> List<NodeI
 pub fn spread_term(edit arena: Arena, id: NodeId) {
   changed = entry(edit arena, id)
   longest = longest_term(changed)
-  walk(edit arena, changed.node.first_follower, (edit nodes, follower) => {
-    nodes.update(follower.id, (edit node) => node.shorter_term = longest)
-    not follower.node.is_term
-  })
-}
-
-// Visits a list of followers, and the followers of each one for which `visit` returns true.
-pub fn walk<E>(edit arena: Arena, first: NodeId?, visit: fn(edit Arena, Entry) -> Bool fails E) {
-  var next = first, postponed = List<NodeId>(), visited = 0
-  while (next else postponed.pop()) is some(id) {
-    visited += 1
-    if visited >= arena.header.node_count {
-      fail Damaged { problem: "the reverse links form a loop" }
-    }
-
-    follower = entry(edit arena, id)
-    next = follower.node.next_follower
-    if visit(edit arena, follower) and follower.node.first_follower is some(below) {
-      if next is some(later) { postponed.push(later) }
-      next = below
-    }
+  var walk = Walk.new(changed.node.first_follower)
+  while walk.step(edit arena) is some(follower) {
+    arena.update(follower.id, (edit node) => node.shorter_term = longest)
+    if not follower.node.is_term { walk.descend(follower) }
   }
-}
-
-// Returns the nodes in one list of followers.
-pub fn followers_from(edit arena: Arena, first: NodeId?) -> List<NodeId> {
-  var ids = List<NodeId>()
-  walk(edit arena, first, (edit _nodes, follower) => {
-    ids.push(follower.id)
-    false
-  })
-
-  ids
 }
 
 fn redirect(edit arena: Arena, id: NodeId, fallback: NodeId) {
