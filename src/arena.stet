@@ -62,6 +62,8 @@ pub spec fn Arena.is_tree(self) -> Bool { @shape().is_tree() and @is_numbered() 
 
 pub spec fn Arena.is_machine(self) -> Bool { rules.is_machine(@shape(), @lists(), @marks) }
 
+pub spec fn Arena.is_linked(self) -> Bool { rules.is_linked(@shape(), @lists(), @marks) }
+
 // The node is in use, and the mirror has these values for it.
 pub spec fn Arena.holds(self, id: NodeId, node: Node) -> Bool {
   @branches.get(id) == branch_of(node)

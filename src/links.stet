@@ -7,6 +7,8 @@ import ./node { NodeId, root }
 import ./page { Damaged }
 import ./proofs/endings
 import ./proofs/followers
+import ./proofs/reach
+import ./proofs/repairs { are_redirected, is_loose, should_move }
 import ./rules { ends, fallbacks_are_right, is_longest_ending, is_right_fallback }
 import ./tree { Entry, entry, is_current }
 import ./walks { Walk, followers_from }
@@ -67,6 +69,21 @@ pub inline fn ending(edit arena: Arena, from: Entry, link: NodeId) -> Entry {
 
 // Returns the fallback that this node's child for a letter should have.
 pub fn fallback_for_child(edit arena: Arena, parent: Entry, letter: u8) -> Entry {
+  spec shape = (old arena).shape()
+  claim arena.has_only_read(old arena)
+  claim if succeeds
+      and arena.reads_agree
+      and shape.is_tree()
+      and is_current(arena, parent)
+      and fallbacks_are_right(shape, arena.lists(), parent.node.depth) {
+    is_current(arena, result) and every id: NodeId {
+      if shape.is_child(id, parent.id) and shape.letter(id) == letter {
+        is_right_fallback(shape, id, result.id)
+      }
+    }
+  }
+
+  proof if shape.is_tree() { repairs.fallbacks_by_parent(shape) }
   if parent.id == root { return parent }
   advance(edit arena, ending(edit arena, parent, parent.node.fallback), letter)
 }
@@ -79,47 +96,144 @@ pub fn longest_term(of: Entry) -> NodeId? {
 // Gives a new leaf its own links, and redirects those for which it's now the longest ending.
 // Returns how many it redirected.
 pub fn link_in(edit arena: Arena, parent_id: NodeId, id: NodeId) -> Size {
+  spec shape = (old arena).shape()
+  spec before = (old arena).lists()
+  spec given = is_loose(shape, before, old arena.marks, id) and shape.parent(id) == parent_id
+  claim if arena.reads_agree { old arena.reads_agree }
+  claim if succeeds and arena.reads_agree {
+    arena.keeps_tree(old arena) and arena.marks.has_same_terms(old arena.marks)
+  }
+
+  claim if succeeds and arena.reads_agree and given { arena.is_linked() }
+
+  spec old_marks = arena.marks
+  proof if given { repairs.loose_facts(shape, before, old_marks, id) }
   parent = entry(edit arena, parent_id)
   letter = arena.get(id).letter
   fallback = fallback_for_child(edit arena, parent, letter)
-  affected = nodes_to_redirect(edit arena, parent, letter)
+  affected = nodes_to_redirect(edit arena, parent, letter, proof_only(id))
 
-  arena.update(id, (edit node) => node.shorter_term = longest_term(fallback))
+  // The leaf isn't a term yet, so nobody else's shorter term changes.
+  set_shorter_term(edit arena, id, longest_term(fallback))
   follow(edit arena, id, fallback.id)
+  spec joined = arena.lists()
+  redirect_all(edit arena, affected, id)
+  proof if arena.reads_agree and given {
+    repairs.linking_in(
+      shape,
+      before,
+      joined,
+      arena.lists(),
+      old_marks,
+      arena.marks,
+      id,
+      fallback.id,
+      affected,
+    )
+  }
 
-  // The leaf isn't a term yet, so nobody's shorter term changes.
-  for each in affected { redirect(edit arena, each, id) }
   affected.size
 }
 
 // Unlinks a leaf that's about to be freed. Its followers' next longest ending is its own fallback,
 // so they're redirected there. Returns how many there were.
 pub fn link_out(edit arena: Arena, id: NodeId) -> Size {
+  spec shape = (old arena).shape()
+  spec before = (old arena).lists()
+  spec given = (old arena).is_linked() and shape.is_leaf(id) and not (old arena.marks).is_term(id)
+  claim if arena.reads_agree { old arena.reads_agree }
+  claim if succeeds and arena.reads_agree { arena.has_only_relinked(old arena) }
+  claim if succeeds and arena.reads_agree and given {
+    is_loose(shape, arena.lists(), arena.marks, id)
+  }
+
+  prove if given { before.are_sound() and before.is_linked(id) }
   leaving = arena.get(id)
+  prove if arena.reads_agree and given { leaving.first_follower == before.first(id, 0) }
   affected = followers_from(edit arena, leaving.first_follower)
-  for each in affected { redirect(edit arena, each, leaving.fallback) }
+  redirect_all(edit arena, affected, leaving.fallback)
+  spec emptied = arena.lists()
   unfollow(edit arena, id)
+  proof if arena.reads_agree and given {
+    repairs.linking_out(shape, before, emptied, arena.lists(), arena.marks, id, affected)
+  }
+
   affected.size
 }
 
 // Finds the nodes that should fall back to a node's new child. Each is a child, by the same letter,
 // of a node that ends with the parent's string. Below such a node the search can stop, since those
 // have its child as a longer ending.
-fn nodes_to_redirect(edit arena: Arena, parent: Entry, letter: u8) -> List<NodeId> {
+fn nodes_to_redirect(
+  edit arena: Arena,
+  parent: Entry,
+  letter: u8,
+  leaf: ProofOnly<NodeId>,
+) -> List<NodeId> {
+  spec shape = (old arena).shape()
+  spec lists = (old arena).lists()
+  spec given = is_loose(shape, lists, old arena.marks, leaf)
+    and is_current(old arena, parent)
+    and shape.parent(leaf) == parent.id
+    and shape.letter(leaf) == letter
+  claim arena.has_only_read(old arena)
+
+  // It finds every link that has to move, and no other.
+  claim if succeeds and arena.reads_agree and given {
+    every id: NodeId { result.has(id) == should_move(shape, lists, leaf, id) }
+  }
+
+  proof if given { repairs.loose_facts(shape, lists, arena.marks, leaf) }
   if parent.id == root {
+    proof if given { repairs.followers_of_the_root_move(shape, lists, leaf) }
+    prove arena.header.root_followers.get(letter) == lists.first(root, letter)
     return followers_from(edit arena, arena.header.root_followers.get(letter))
   }
 
   var affected = List<NodeId>(), walk = Walk.new(parent.node.first_follower)
-  while walk.step(edit arena) is some(follower) {
+  spec route = repairs.route_for(shape, lists, leaf)
+  spec var visited = SpecSet<NodeId>()
+  proof if given {
+    prove parent.node.first_follower == lists.first(parent.id, 0)
+    reach.begins(route, walk)
+  }
+
+  loop {
+    invariant arena.has_only_read(old arena)
+    invariant if arena.reads_agree and given {
+      walk.is_in(lists) and route.is_followed(walk, visited) and every id: NodeId {
+        affected.has(id)
+          == (shape.has(id)
+            and id != root
+            and shape.letter(id) == letter
+            and visited.has(shape.parent(id)))
+      }
+    }
+
+    spec earlier = walk
+    follower = walk.step(edit arena) else {
+      proof if arena.reads_agree and given {
+        reach.finishes(route, earlier, visited)
+        repairs.children_of_the_reached_move(shape, lists, leaf)
+      }
+
+      return affected
+    }
+
     if tree.child(edit arena, follower, letter) is some(found) {
+      proof if arena.reads_agree and given { repairs.only_child_by_letter(shape, found.id) }
       affected.push(found.id)
     } else {
       walk.descend(follower)
     }
-  }
 
-  affected
+    proof if arena.reads_agree and given {
+      prove follower.id != root by { unfold reach.is_linked_without(shape, lists, leaf) }
+      reach.goes_on(route, earlier, walk, visited, follower.id)
+    }
+
+    spec visited = visited.with_key(follower.id)
+  }
 }
 
 // Tells the nodes that end with this one's string that it has become a term, or has stopped being
@@ -129,21 +243,45 @@ pub fn spread_term(edit arena: Arena, id: NodeId) {
   longest = longest_term(changed)
   var walk = Walk.new(changed.node.first_follower)
   while walk.step(edit arena) is some(follower) {
-    arena.update(follower.id, (edit node) => node.shorter_term = longest)
+    set_shorter_term(edit arena, follower.id, longest)
     if not follower.node.is_term { walk.descend(follower) }
   }
 }
 
-fn redirect(edit arena: Arena, id: NodeId, fallback: NodeId) {
-  spec before = (old arena).lists()
+fn set_shorter_term(edit arena: Arena, id: NodeId, term: NodeId?) {
+  spec before = old arena.marks
   claim if arena.reads_agree { old arena.reads_agree }
-  claim if succeeds and arena.reads_agree { arena.has_only_relinked(old arena) }
-  claim if succeeds and arena.reads_agree and before.are_sound() and before.is_linked(id) {
-    arena.lists().are_sound() and arena.lists().has_moved(before, id, fallback)
+  claim if succeeds and arena.reads_agree {
+    arena.keeps_tree(old arena)
+      and identical(arena.lists(), (old arena).lists())
+      and arena.marks.has_same_terms(before)
+      and every other: NodeId {
+        arena.marks.mark(other).shorter_term
+          == if other == id { term } else { before.mark(other).shorter_term }
+      }
   }
 
-  unfollow(edit arena, id)
-  follow(edit arena, id, fallback)
+  arena.update(id, (edit node) => node.shorter_term = term)
+}
+
+fn redirect_all(edit arena: Arena, ids: [NodeId], fallback: NodeId) {
+  spec before = (old arena).lists()
+  spec given = before.are_sound() and every id in ids { before.is_linked(id) }
+  claim if arena.reads_agree { old arena.reads_agree }
+  claim if succeeds and arena.reads_agree { arena.has_only_relinked(old arena) }
+  claim if succeeds and arena.reads_agree and given {
+    are_redirected(arena.lists(), before, ids, fallback)
+  }
+
+  for done, id in ids {
+    invariant if arena.reads_agree { old arena.reads_agree and arena.has_only_relinked(old arena) }
+    invariant if arena.reads_agree and given {
+      are_redirected(arena.lists(), before, ids[..done], fallback)
+    }
+
+    unfollow(edit arena, id)
+    follow(edit arena, id, fallback)
+  }
 }
 
 // Sets a node's fallback, and puts it first among that node's followers.

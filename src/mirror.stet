@@ -175,6 +175,14 @@ pub spec data Marks { marks: SpecMap<NodeId, Mark> }
 pub spec fn Marks.mark(self, id: NodeId) -> Mark { @marks.get(id) else Mark {} }
 pub spec fn Marks.is_term(self, id: NodeId) -> Bool { @mark(id).is_term }
 
+pub spec fn Marks.longest_term(self, id: NodeId) -> NodeId? {
+  if @is_term(id) { id } else { @mark(id).shorter_term }
+}
+
+pub spec fn Marks.has_same_terms(self, other: Marks) -> Bool {
+  every id: NodeId { @is_term(id) == other.is_term(id) }
+}
+
 // A follower that's nearer the start of its list has a higher rank, so a list can't be a loop. Only
 // the nodes that are in a list have one.
 pub spec data Rank { value: Int }

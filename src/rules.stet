@@ -103,3 +103,18 @@ pub spec fn is_search(shape: Shape, marks: Marks, script: [u8], found: [Occurren
       }
     }
 }
+
+// Each node but the root is in the list of its fallback's followers. A leaf that's coming or going
+// may be `unlinked`.
+pub spec fn reverse_links_are_right(shape: Shape, lists: Lists, unlinked: NodeId?) -> Bool {
+  lists.are_sound() and every id: NodeId {
+    lists.is_linked(id) == (shape.has(id) and id != root and id != unlinked)
+      and (not shape.has(id) or lists.chain(id).letter == shape.letter(id))
+  }
+}
+
+// The links are all right, in both directions.
+pub spec fn is_linked(shape: Shape, lists: Lists, marks: Marks) -> Bool {
+  opaque
+  is_machine(shape, lists, marks) and reverse_links_are_right(shape, lists, none)
+}
