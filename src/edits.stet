@@ -66,7 +66,6 @@ fn remove_one(edit arena: Arena, term: Term, edit tally: Tally) {
 }
 
 fn set_term(edit arena: Arena, id: NodeId, is_term: Bool) {
-  arena.update(id, (edit node) => node.is_term = is_term)
-  links.spread_term(edit arena, id)
+  links.set_term(edit arena, id, is_term)
   if is_term { arena.header.term_count += 1 } else { arena.header.term_count -= 1 }
 }

@@ -7,6 +7,7 @@ import ./node { NodeId, root }
 import ./page { Damaged }
 import ./proofs/endings
 import ./proofs/followers
+import ./proofs/marking
 import ./proofs/reach
 import ./proofs/repairs { are_redirected, is_loose, should_move }
 import ./rules { ends, fallbacks_are_right, is_longest_ending, is_right_fallback }
@@ -228,7 +229,7 @@ fn nodes_to_redirect(
     }
 
     proof if arena.reads_agree and given {
-      prove follower.id != root by { unfold reach.is_linked_without(shape, lists, leaf) }
+      reach.due_is_below(route, earlier, visited, follower.id)
       reach.goes_on(route, earlier, walk, visited, follower.id)
     }
 
@@ -236,15 +237,71 @@ fn nodes_to_redirect(
   }
 }
 
-// Tells the nodes that end with this one's string that it has become a term, or has stopped being
-// one.
-pub fn spread_term(edit arena: Arena, id: NodeId) {
+// Makes a node a term, or stops it being one, and tells the nodes that end with its string.
+pub fn set_term(edit arena: Arena, id: NodeId, is_term: Bool) {
+  spec shape = (old arena).shape()
+  spec lists = (old arena).lists()
+  spec before = old arena.marks
+  spec given = (old arena).is_linked() and shape.has(id) and id != root
+  claim if arena.reads_agree { old arena.reads_agree }
+  claim if succeeds and arena.reads_agree {
+    arena.keeps_tree(old arena) and arena.marks.has_set_term(before, id, is_term)
+  }
+
+  claim if succeeds and arena.reads_agree and given { arena.is_linked() }
+
+  arena.update(id, (edit node) => node.is_term = is_term)
   changed = entry(edit arena, id)
   longest = longest_term(changed)
+  spec term = if is_term { some(id) } else { before.mark(id).shorter_term }
+  prove if arena.reads_agree { longest == term }
+
   var walk = Walk.new(changed.node.first_follower)
-  while walk.step(edit arena) is some(follower) {
+  spec route = marking.route_for(shape, lists, before, id)
+  spec var visited = SpecSet<NodeId>()
+  proof if arena.reads_agree and given {
+    marking.route_is_valid(shape, lists, before, id)
+    prove changed.node.first_follower == lists.first(id, 0)
+    reach.begins(route, walk)
+  }
+
+  loop {
+    invariant if arena.reads_agree {
+      old arena.reads_agree
+        and arena.keeps_tree(old arena)
+        and identical(arena.lists(), lists)
+        and arena.marks.has_set_term(before, id, is_term)
+    }
+
+    invariant if arena.reads_agree and given {
+      longest == term
+        and walk.is_in(lists)
+        and route.is_followed(walk, visited)
+        and marking.are_told(arena.marks, before, visited, term)
+    }
+
+    spec earlier = walk
+    follower = walk.step(edit arena) else {
+      proof if arena.reads_agree and given {
+        reach.finishes(route, earlier, visited)
+        marking.telling_is_enough(shape, lists, before, arena.marks, id, is_term, visited)
+      }
+
+      return
+    }
+
+    proof if arena.reads_agree and given {
+      reach.due_is_below(route, earlier, visited, follower.id)
+    }
+
+    prove if arena.reads_agree and given { follower.node.is_term == route.stops.has(follower.id) }
     set_shorter_term(edit arena, follower.id, longest)
     if not follower.node.is_term { walk.descend(follower) }
+    proof if arena.reads_agree and given {
+      reach.goes_on(route, earlier, walk, visited, follower.id)
+    }
+
+    spec visited = visited.with_key(follower.id)
   }
 }
 

@@ -183,6 +183,12 @@ pub spec fn Marks.has_same_terms(self, other: Marks) -> Bool {
   every id: NodeId { @is_term(id) == other.is_term(id) }
 }
 
+pub spec fn Marks.has_set_term(self, before: Marks, changed: NodeId, is_term: Bool) -> Bool {
+  every id: NodeId {
+    @is_term(id) == if id == changed { is_term } else { before.is_term(id) }
+  }
+}
+
 // A follower that's nearer the start of its list has a higher rank, so a list can't be a loop. Only
 // the nodes that are in a list have one.
 pub spec data Rank { value: Int }

@@ -134,6 +134,15 @@ pub proof fn begins(route: Route, walk: Walk) {
   }
 }
 
+pub proof fn due_is_below(route: Route, walk: Walk, visited: SpecSet<NodeId>, id: NodeId) {
+  require route.is_valid(), route.is_followed(walk, visited), walk.is_due(route.lists, id)
+  claim route.shape.has(id) and id != root and id != route.top
+
+  prove route.reaches(id)
+
+  unfold is_linked_without(route.shape, route.lists, route.unlinked)
+}
+
 pub proof fn goes_on(
   route: Route,
   before: Walk,
