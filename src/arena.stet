@@ -64,6 +64,15 @@ pub spec fn Arena.is_machine(self) -> Bool { rules.is_machine(@shape(), @lists()
 
 pub spec fn Arena.is_linked(self) -> Bool { rules.is_linked(@shape(), @lists(), @marks) }
 
+// It's the machine that its terms call for, in the middle of an edit if a node is `pending`.
+pub spec fn Arena.is_sound_but_for(self, pending: NodeId?) -> Bool {
+  @is_linked() and @is_numbered() and rules.is_tidy(@shape(), @marks, pending)
+}
+
+pub spec fn Arena.is_sound(self) -> Bool { @is_sound_but_for(none) }
+
+pub spec fn Arena.has_term(self, term: [u8]) -> Bool { rules.has_term(@shape(), @marks, term) }
+
 // The node is in use, and the mirror has these values for it.
 pub spec fn Arena.holds(self, id: NodeId, node: Node) -> Bool {
   @branches.get(id) == branch_of(node)

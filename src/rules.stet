@@ -118,3 +118,17 @@ pub spec fn is_linked(shape: Shape, lists: Lists, marks: Marks) -> Bool {
   opaque
   is_machine(shape, lists, marks) and reverse_links_are_right(shape, lists, none)
 }
+
+// No node is kept for nothing, except perhaps one that an edit has yet to deal with.
+pub spec fn is_tidy(shape: Shape, marks: Marks, pending: NodeId?) -> Bool {
+  every id: NodeId {
+    if shape.is_leaf(id) and id != pending { marks.is_term(id) }
+  }
+}
+
+// A term needs the node for each of its beginnings.
+pub spec fn is_needed(shape: Shape, marks: Marks, string: [u8]) -> Bool {
+  any id: NodeId {
+    shape.has(id) and marks.is_term(id) and string.is_prefix_of(shape.string(id))
+  }
+}
