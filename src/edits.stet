@@ -19,7 +19,7 @@ spec fn has_same_terms(after: Arena, before: Arena) -> Bool {
   lemmas.has_same_terms(after.shape(), after.marks, before.shape(), before.marks)
 }
 
-spec fn is_among(terms: [Term], string: [u8]) -> Bool {
+pub spec fn is_among(terms: [Term], string: [u8]) -> Bool {
   any term in terms { term.bytes == string }
 }
 

@@ -202,3 +202,21 @@ pub proof fn shorter_next(
     unfold is_search_down_to(shape, marks, script, found, 0)
   }
 }
+
+pub proof fn search_finds_just_terms(
+  shape: Shape,
+  marks: Marks,
+  script: [u8],
+  found: [Occurrence],
+) {
+  require shape.is_tree(), not marks.is_term(root), is_search(shape, marks, script, found)
+  claim every term: List<u8> {
+    every offset: Int {
+      found.has(Occurrence { offset, term })
+        == (has_term(shape, marks, term) and appears_at(script, term, offset))
+    }
+  }
+
+  only_the_root_is_empty(shape)
+  unfold is_search(shape, marks, script, found)
+}
