@@ -3,7 +3,7 @@ import ./page { page_size }
 
 with Fs, Disk, FileInfo, FileControl = FakeDisk.new()
 
-type Step = allocate(Node) | free(choice: u8)
+type Step = allocate(Node) | update(choice: u8, Node) | free(choice: u8)
 type GaveUp {}
 
 fn location() -> Location { Location { folder: "g", cache_pages: 1 } }
@@ -24,6 +24,11 @@ test "nodes keep their values, and freed slots are used before new ones" (edits:
             expect id != root and not model.has(id)
             model[id] = new
             most_nodes = max(most_nodes, model.size)
+          }
+          :update(choice, new) => if not model.is_empty() {
+            id = model.keys()[choice % model.size]
+            arena.update(id, (edit node) => node = new)
+            model[id] = new
           }
           :free(choice) => if not model.is_empty() {
             id = model.keys()[choice % model.size]
@@ -65,4 +70,29 @@ test "the last id is never passed" {
     arena.header.slot_count = 0xffff_ffff
     _ = arena.allocate(Node {})
   }) fails Full {}
+}
+
+test "the largest header is saved and read back" {
+  create("g")
+  followers = Map.of(List.filled_by(256, i => u8(i)), letter => (letter, NodeId(0xffff_ffff)))
+  transact(location(), (edit arena) => arena.header.root_followers = followers)
+  expect open_to_read(location()).header == Header { root_followers: followers }
+}
+
+test "a glossary in another version's layout is refused" {
+  create("g")
+  var pages = pager.open_to_edit(location())
+  pages.write(0, (edit page) => page[magic.size - 2] += 1)
+  pages.commit()
+  expect open_to_read(location()) fails Damaged {
+    problem: "its header isn't one that this version can read",
+  }
+}
+
+test "a free list that leads to a node in use doesn't cost that node" {
+  create("g")
+  expect transact(location(), (edit arena) => {
+    arena.header.first_free = arena.allocate(Node {})
+    _ = arena.allocate(Node {})
+  }) fails Damaged { problem: "node 2 is both free and in use" }
 }

@@ -4,6 +4,7 @@ import ./arena
 import ./audit
 import ./model { Word }
 import ./node { NodeId }
+import ./page { Damaged }
 import ./pager { Location }
 import ./tree { Entry }
 import ./walks
@@ -170,4 +171,14 @@ test "a node with many children loses them in any order" (seed: u32) {
       expect_holds(edit nodes, Set.of(terms.map(term => Text(term))))
     }
   })
+}
+
+test "reverse links that form a loop fail an edit, and don't hang it" {
+  arena.create("g")
+  expect arena.transact(location(), (edit nodes) => {
+    _ = add(edit nodes, ["ba"])
+    id = nodes_by_string(edit nodes)[concat(["ba"])].id
+    nodes.update(id, (edit node) => node.next_follower = id)
+    _ = add(edit nodes, ["a"])
+  }) fails Damaged { problem: "the reverse links form a loop" }
 }

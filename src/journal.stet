@@ -168,6 +168,7 @@ pub fn checkpoint(folder: Path, pages: io.File) {
   }
 
   // A journal that's there is finished, and nothing is cut off but what its edit added.
+  claim if succeeds { open returned _ }
   claim if succeeds {
     after open returned some(_) { io.remove returned _ }
   }

@@ -53,10 +53,11 @@ test "a damaged journal is reported, and none of it is copied" {
   draft_edit().commit("g")
   var bytes = io.read("g/glossary.journal")
   position = each(0..3) * page_size
-  match each(0..4) {
+  match each(0..5) {
     0 => bytes[position + 100] ^= 1
     1 => bytes.truncate(position)
     2 => bytes.truncate(position + 100)
+    3 => bytes.copy_items(position, (position + page_size) % (3 * page_size), page_size)
     else => bytes.remove_range(position, position + page_size)
   }
 

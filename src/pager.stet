@@ -6,7 +6,7 @@
 import io
 import system
 import ./journal { Journal }
-import ./page { Damaged, PageNumber, blank_page, page_size, seal }
+import ./page { Damaged, PageNumber, blank_page, page_size, seal, sealed_number }
 
 pub type CacheSize = Int where 1 <= it < 1 << 32  // in pages
 
@@ -139,6 +139,11 @@ inline fn Pager.frame_with(edit self, number: PageNumber) -> Int {
 }
 
 fn Pager.load(edit self, number: PageNumber) -> u32 {
+  // A page only enters the cache if it has passed its checksum, and has the right number.
+  claim if succeeds {
+    sealed_number(@memory[result * page_size..][..page_size]) == number
+  }
+
   frame = @vacate_frame()
   start = frame * page_size
   edit page = @memory[start..start + page_size]

@@ -1,4 +1,5 @@
 import system { FakeDisk }
+import ./page { payload_size }
 
 with Fs, Disk, FileInfo, FileControl = FakeDisk.new()
 
@@ -60,6 +61,56 @@ test "pages act like a list, and an edit that gives up leaves no trace" (
   }
 }
 
+type Position = Int where 0 <= it < payload_size
+data Write { page: u8, at: Position, value: u8 }
+
+// The proofs about nodes take this for granted.
+test "every byte of every page reads back as it was last written" (
+  cache_pages: SmallCache,
+  edits: List<List<Write>>,
+) {
+  var model = List.filled_by(6, number => List.filled(page_size, u8(number + 1)))
+  create("g", model)
+  for writes in edits {
+    var pager = open_to_edit(location(cache_pages))
+    for Write { page, at, value } in writes {
+      pager.write(page % 6, (edit bytes) => bytes[at] = value)
+      model[page % 6][at] = value
+    }
+
+    expect_pages(edit pager, model)
+    pager.commit()
+    var saved = open_to_read(location(cache_pages))
+    expect_pages(edit saved, model)
+  }
+}
+
+fn expect_pages(edit pager: Pager, model: [List<u8>]) {
+  for number, expected in model {
+    expect pager.read(u32(number), page => page[..payload_size] == expected[..payload_size])
+  }
+}
+
+test "a new page is blank, even in a frame that held another" {
+  create("g", [List.filled(page_size, 9)])
+  var pager = open_to_edit(location(1))
+  _ = pager.read(0, page => page[0])
+  pager.add_page()
+  expect_pages(edit pager, [List.filled(page_size, 9), blank_page()])
+}
+
+test "a spilled page that's damaged in the draft is reported" {
+  create("g", [blank_page(), blank_page()])
+  var pager = open_to_edit(location(1))
+  pager.write(0, (edit page) => page[0] = 7)
+  _ = pager.read(1, page => page[0])
+
+  io.open_to_write("g/glossary.draft").write_at(9, [1])
+  expect pager.read(0, page => page[0]) fails Damaged {
+    problem: "the journal's copy of page 0 fails its checksum",
+  }
+}
+
 test "an edit that loses power is all or nothing, and lasts if it succeeded" {
   create("g", [blank_page(), blank_page()])
   Disk.power_loss_after = each(0..24)
@@ -116,4 +167,12 @@ test "an edit whose checkpoint fails is read from the journal, until the next ed
   open_to_edit(location()).commit()
   expect io.list_names("g") == ["glossary.pages"]
   expect first_bytes() == [7, 7, 7, 7]
+}
+
+test "a journal that has lost its page file isn't adopted by a new glossary" {
+  create("g", [blank_page()])
+  Disk.resize.answer_next(:failed(:full))
+  set_four_pages(7)
+  io.remove("g/glossary.pages")
+  expect create("g", [blank_page()]) fails FolderProblem.already_exists
 }
