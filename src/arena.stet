@@ -2,7 +2,7 @@
 import bytes { Bytes }
 import io
 import ./mirror {
-  Branch, Chain, Lists, Mark, Marks, Place, Rank, Shape, branch_of, chain_of, mark_of, with_part,
+  Branch, Chain, Lists, Marks, Place, Rank, Shape, branch_of, chain_of, mark_of, with_part,
 }
 import ./node { Node, NodeId, Slot, root, slot_size }
 import ./page { Damaged, PageNumber, blank_page, payload_size }

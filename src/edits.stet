@@ -36,17 +36,7 @@ pub fn add(edit arena: Arena, terms: [Term]) -> Tally {
   }
 
   var tally = Tally {}
-  for done, term in terms {
-    invariant if arena.reads_agree { before.reads_agree }
-    invariant if arena.reads_agree and before.is_sound() {
-      arena.is_sound() and every string: List<u8> {
-        arena.has_term(string) == (before.has_term(string) or is_among(terms[..done], string))
-      }
-    }
-
-    add_one(edit arena, term, edit tally)
-  }
-
+  for term in terms { add_one(edit arena, term, edit tally) }
   tally
 }
 
@@ -65,7 +55,6 @@ fn add_one(edit arena: Arena, term: Term, edit tally: Tally) {
 
   var at = tree.entry(edit arena, root)
   for size, letter in term.bytes {
-    invariant if arena.reads_agree { before.reads_agree }
     invariant if arena.reads_agree and before.is_sound() {
       arena.is_sound_but_for(at.id)
         and has_same_terms(arena, before)
@@ -148,7 +137,6 @@ pub fn remove(edit arena: Arena, terms: [Term]) -> Tally {
 
   var tally = Tally {}
   for done, term in terms {
-    invariant if arena.reads_agree { before.reads_agree }
     invariant if arena.reads_agree and before.is_sound() {
       arena.is_sound()
         and lemmas.has_only_lost_nodes(arena.shape(), before.shape())
@@ -162,8 +150,6 @@ pub fn remove(edit arena: Arena, terms: [Term]) -> Tally {
   }
 
   proof if arena.reads_agree and before.is_sound() {
-    lemmas.linked_facts(before.shape(), before.lists(), before.marks)
-    lemmas.linked_facts(arena.shape(), arena.lists(), arena.marks)
     lemmas.just_the_needed_are_kept(before.shape(), arena.shape(), arena.marks)
   }
 
@@ -182,14 +168,10 @@ fn remove_one(edit arena: Arena, term: Term, edit tally: Tally) {
       }
   }
 
-  proof if before.is_sound() {
-    lemmas.linked_facts(shape, before.lists(), before.marks)
-    endings.all_node_facts(shape)
-  }
+  proof if before.is_sound() { lemmas.linked_facts(shape, before.lists(), before.marks) }
 
   var at = tree.entry(edit arena, root), ancestors = List<NodeId>()
   for size, letter in term.bytes {
-    invariant arena.has_only_read(before)
     invariant if arena.reads_agree and before.is_sound() {
       is_current(arena, at)
         and shape.string(at.id) == term.bytes[..size]
@@ -228,7 +210,6 @@ fn free_unneeded(edit arena: Arena, last: NodeId, ancestors: [NodeId], edit tall
 
   var id = last
   for at, parent in reverse ancestors {
-    invariant if arena.reads_agree { before.reads_agree }
     invariant if arena.reads_agree and given {
       arena.is_sound_but_for(id)
         and has_same_terms(arena, before)
@@ -248,10 +229,7 @@ fn free_unneeded(edit arena: Arena, last: NodeId, ancestors: [NodeId], edit tall
     id = parent
   }
 
-  proof if arena.reads_agree and given {
-    lemmas.linked_facts(arena.shape(), arena.lists(), arena.marks)
-    endings.node_facts(arena.shape(), id)
-  }
+  proof if arena.reads_agree and given { endings.node_facts(arena.shape(), id) }
 }
 
 fn free_leaf(edit arena: Arena, parent: NodeId, id: NodeId, letter: u8, edit tally: Tally) {
@@ -281,16 +259,13 @@ fn free_leaf(edit arena: Arena, parent: NodeId, id: NodeId, letter: u8, edit tal
 
 fn set_term(edit arena: Arena, id: NodeId, is_term: Bool) {
   spec before = old arena
+  spec given = before.is_linked() and before.shape().has(id) and id != root
   claim if arena.reads_agree { before.reads_agree }
   claim if succeeds and arena.reads_agree {
-    arena.keeps_tree(before)
-      and arena.marks.has_set_term(before.marks, id, is_term)
-      and if before.is_linked() and before.shape().has(id) and id != root {
-        arena.is_linked()
-      } else {
-        true
-      }
+    arena.keeps_tree(before) and arena.marks.has_set_term(before.marks, id, is_term)
   }
+
+  claim if succeeds and arena.reads_agree and given { arena.is_linked() }
 
   links.set_term(edit arena, id, is_term)
   if is_term { arena.header.term_count += 1 } else { arena.header.term_count -= 1 }

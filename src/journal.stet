@@ -112,8 +112,6 @@ pub fn open(folder: Path) -> Journal? {
 
   var positions = Map<PageNumber, u32>(), page = blank_page()
   loop {
-    invariant lists_all_read(positions)
-
     position = u32(positions.size)
     number = read_sealed(file, position, edit page)
       else fail Damaged { problem: "the journal is cut short or fails its checksum" }

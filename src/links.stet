@@ -187,7 +187,6 @@ fn nodes_to_redirect(
   proof if given { repairs.loose_facts(shape, lists, arena.marks, leaf) }
   if parent.id == root {
     proof if given { repairs.followers_of_the_root_move(shape, lists, leaf) }
-    prove arena.header.root_followers.get(letter) == lists.first(root, letter)
     return followers_from(edit arena, arena.header.root_followers.get(letter))
   }
 
@@ -200,7 +199,6 @@ fn nodes_to_redirect(
   }
 
   loop {
-    invariant arena.has_only_read(old arena)
     invariant if arena.reads_agree and given {
       walk.is_in(lists) and route.is_followed(walk, visited) and every id: NodeId {
         affected.has(id)
@@ -254,7 +252,6 @@ pub fn set_term(edit arena: Arena, id: NodeId, is_term: Bool) {
   changed = entry(edit arena, id)
   longest = longest_term(changed)
   spec term = if is_term { some(id) } else { before.mark(id).shorter_term }
-  prove if arena.reads_agree { longest == term }
 
   var walk = Walk.new(changed.node.first_follower)
   spec route = marking.route_for(shape, lists, before, id)
@@ -283,7 +280,6 @@ pub fn set_term(edit arena: Arena, id: NodeId, is_term: Bool) {
     spec earlier = walk
     follower = walk.step(edit arena) else {
       proof if arena.reads_agree and given {
-        reach.finishes(route, earlier, visited)
         marking.telling_is_enough(shape, lists, before, arena.marks, id, is_term, visited)
       }
 
@@ -331,7 +327,6 @@ fn redirect_all(edit arena: Arena, ids: [NodeId], fallback: NodeId) {
   }
 
   for done, id in ids {
-    invariant if arena.reads_agree { old arena.reads_agree and arena.has_only_relinked(old arena) }
     invariant if arena.reads_agree and given {
       are_redirected(arena.lists(), before, ids[..done], fallback)
     }

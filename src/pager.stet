@@ -6,7 +6,7 @@
 import io
 import system
 import ./journal { Journal }
-import ./page { Damaged, PageNumber, blank_page, page_size, seal, sealed_number }
+import ./page { Damaged, PageNumber, page_size, seal, sealed_number }
 
 pub type CacheSize = Int where 1 <= it < 1 << 32  // in pages
 

@@ -1,5 +1,5 @@
 import system { FakeDisk }
-import ./page { payload_size }
+import ./page { blank_page, payload_size }
 
 with Fs, Disk, FileInfo, FileControl = FakeDisk.new()
 

@@ -60,7 +60,6 @@ pub fn Scanner.feed<E>(edit self, edit arena: Arena, piece: [u8], report: fn(Hit
   carried = @recent.size
   @recent.extend(piece)
   for index, byte in piece {
-    invariant arena.has_only_read(old arena)
     invariant @script == old @script + piece[..index] and @recent == old @recent + piece
     invariant if arena.reads_agree and given {
       is_search(shape, arena.marks, @script, @reported) and @has_reached(arena, carried + index)
@@ -78,7 +77,6 @@ pub fn Scanner.feed<E>(edit self, edit arena: Arena, piece: [u8], report: fn(Hit
       endings.longest_ending_grows(shape, before.script, before.state.id, byte, @state.id)
       searches.next_byte(shape, arena.marks, before.script, @reported, byte)
       endings.one_more_letter(before.script, byte, @recent[..end - 1], byte)
-      prove @recent[..end] == @recent[..end - 1] + [byte]
     }
 
     @report_endings(edit arena, end, report)
@@ -111,8 +109,6 @@ inline fn Scanner.report_endings<E>(
 
   if at.node.is_term { @pass_on(end, at, report) }
   while at.node.shorter_term is some(shorter) {
-    invariant arena.has_only_read(old arena)
-      and identical(self, Scanner { ..old self, reported: @reported })
     invariant if arena.reads_agree and given {
       is_current(arena, at)
         and ends_with(@script, shape.string(at.id))

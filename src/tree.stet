@@ -216,7 +216,6 @@ fn last_sibling_below(
 
   var hook = start_hook, at = start
   for _ in 0..max_levels {
-    invariant arena.has_only_read(old arena)
     invariant if arena.reads_agree and given {
       is_current(arena, at) and hangs_from(shape, at.id, hook) and is_below(shape, at.id, start.id)
     }

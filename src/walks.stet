@@ -109,7 +109,6 @@ pub fn followers_from(edit arena: Arena, first: NodeId?) -> List<NodeId> {
   var ids = List<NodeId>(), walk = Walk.new(first)
   spec start = walk
   while walk.step(edit arena) is some(follower) {
-    invariant arena.has_only_read(old arena)
     invariant if arena.reads_agree and start.is_in(lists) {
       walk.is_in(lists) and every id: NodeId {
         start.is_due(lists, id) == (ids.has(id) or walk.is_due(lists, id))

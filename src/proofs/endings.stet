@@ -1,7 +1,7 @@
 // Lemmas about the endings of strings, and of the nodes that spell them.
 import ../mirror { Shape }
 import ../node { NodeId, root }
-import ../rules { ends, ends_with, is_ending, is_longest_ending, is_right_fallback }
+import ../rules { ends, ends_with, is_ending, is_longest_ending }
 
 pub proof fn ending_of_ending(text: [u8], long: [u8], short: [u8]) {
   require ends_with(text, long)
@@ -32,8 +32,6 @@ pub proof fn endings_nest(shape: Shape, text: [u8], long: NodeId) {
     }
   } by {
     ending_of_ending(text, shape.string(long), shape.string(short))
-    node_facts(shape, long)
-    if shape.has(short) { node_facts(shape, short) }
   }
 }
 
@@ -46,8 +44,6 @@ pub proof fn endings_grow(shape: Shape, text: [u8], letter: u8) {
       ends_with(text + [letter], shape.string(id))
         == (shape.letter(id) == letter and ends_with(text, shape.string(shape.parent(id))))
     }
-  } by {
-    one_more_letter(text, letter, shape.string(shape.parent(id)), shape.letter(id))
   }
 }
 
@@ -58,16 +54,12 @@ pub proof fn all_node_facts(shape: Shape) {
     if shape.has(id) {
       ends(shape, id, id) and ends(shape, id, root) and shape.depth(id) == shape.string(id).size
     }
-  } by {
-    node_facts(shape, id)
   }
 
   claim every id: NodeId {
     if shape.has(id) and id != root {
       shape.has(shape.parent(id)) and shape.depth(id) == shape.depth(shape.parent(id)) + 1
     }
-  } by {
-    node_facts(shape, id)
   }
 }
 
@@ -77,8 +69,5 @@ pub proof fn longest_ending_grows(shape: Shape, text: [u8], from: NodeId, letter
   require is_longest_ending(shape, shape.string(from) + [letter], to)
   claim is_longest_ending(shape, text + [letter], to)
 
-  all_node_facts(shape)
-  endings_nest(shape, text, from)
   endings_grow(shape, text, letter)
-  endings_grow(shape, shape.string(from), letter)
 }

@@ -3,7 +3,7 @@ import ../mirror { Lists, Marks, Shape }
 import ../node { NodeId, root }
 import ../rules { is_ending, is_linked, is_right_shorter_term }
 import ./endings
-import ./reach { Route, is_linked_without }
+import ./reach { Route }
 
 // The news stops at each other term, since that's a longer ending of the nodes below it.
 pub spec fn route_for(shape: Shape, lists: Lists, marks: Marks, changed: NodeId) -> Route {
@@ -21,8 +21,6 @@ pub spec fn term_nodes(marks: Marks) -> SpecSet<NodeId> {
 pub proof fn route_is_valid(shape: Shape, lists: Lists, marks: Marks, changed: NodeId) {
   require is_linked(shape, lists, marks), shape.has(changed), changed != root
   claim route_for(shape, lists, marks, changed).is_valid() and lists.are_sound()
-
-  unfold is_linked(shape, lists, marks)
 }
 
 pub spec fn are_told(after: Marks, before: Marks, told: SpecSet<NodeId>, term: NodeId?) -> Bool {
@@ -54,7 +52,6 @@ pub proof fn telling_is_enough(
 
   claim is_linked(shape, lists, after)
 
-  unfold is_linked(shape, lists, before)
   prove every id: NodeId {
     if shape.has(id) {
       is_right_shorter_term(shape, after, id, after.mark(id).shorter_term)
@@ -68,8 +65,6 @@ pub proof fn telling_is_enough(
         if is_ending(shape, id, other) and shape.depth(other) > shape.depth(changed) {
           is_ending(shape, other, changed)
         }
-      } by {
-        endings.endings_nest(shape, shape.string(id), other)
       }
     }
   }

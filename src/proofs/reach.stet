@@ -2,7 +2,7 @@
 // nodes that end with the string of `top` and with no stop that's longer than it.
 import ../mirror { Lists, Shape }
 import ../node { NodeId, root }
-import ../rules { ends, is_ending, reverse_links_are_right }
+import ../rules { is_ending, reverse_links_are_right }
 import ../walks { Walk }
 import ./endings
 
@@ -83,9 +83,7 @@ proof fn fallbacks_lead_to(shape: Shape, lists: Lists, leaf: NodeId?, top: NodeI
 
   claim lists.is_in(follower, top, 0) and (follower == id or is_ending(shape, id, follower))
 
-  unfold is_linked_without(shape, lists, leaf)
   fallback = lists.fallback(id)
-  endings.node_facts(shape, top)
   endings.endings_nest(shape, shape.string(id), fallback)
   if fallback != top { fallbacks_lead_to(shape, lists, leaf, top, fallback) }
 }
@@ -99,8 +97,6 @@ proof fn followers_are_reached(route: Route, id: NodeId) {
 
   claim route.reaches(id)
 
-  unfold is_linked_without(route.shape, route.lists, route.unlinked)
-  unfold route.reaches(owner)
   endings.endings_nest(route.shape, route.shape.string(id), owner)
 }
 
@@ -112,16 +108,6 @@ pub proof fn begins(route: Route, walk: Walk) {
 
   claim route.is_followed(walk, SpecSet())
 
-  prove route.top != root by {
-    unfold is_linked_without(route.shape, route.lists, route.unlinked)
-  }
-
-  prove every id: NodeId {
-    if walk.is_due(route.lists, id) { route.reaches(id) }
-  } by {
-    followers_are_reached(route, id)
-  }
-
   prove every id: NodeId {
     if route.reaches(id) {
       any due: NodeId {
@@ -130,17 +116,12 @@ pub proof fn begins(route: Route, walk: Walk) {
     }
   } by {
     fallbacks_lead_to(route.shape, route.lists, route.unlinked, route.top, id)
-    prove walk.is_due(route.lists, follower_towards(route.shape, route.lists, route.top, id))
   }
 }
 
 pub proof fn due_is_below(route: Route, walk: Walk, visited: SpecSet<NodeId>, id: NodeId) {
   require route.is_valid(), route.is_followed(walk, visited), walk.is_due(route.lists, id)
   claim route.shape.has(id) and id != root and id != route.top
-
-  prove route.reaches(id)
-
-  unfold is_linked_without(route.shape, route.lists, route.unlinked)
 }
 
 pub proof fn goes_on(
@@ -161,11 +142,7 @@ pub proof fn goes_on(
 
   claim route.is_followed(after, visited.with_key(at)) and route.reaches(at)
 
-  unfold route.is_followed(before, visited)
   prove route.reaches(at)
-  prove at != root and lists.is_linked(at) and is_ending(route.shape, at, route.top) by {
-    unfold is_linked_without(route.shape, lists, route.unlinked)
-  }
 
   prove every id: NodeId {
     if after.is_due(lists, id) { route.reaches(id) }
@@ -180,11 +157,7 @@ pub proof fn goes_on(
       }
     }
   } by {
-    unfold route.reaches(id)
     fallbacks_lead_to(route.shape, lists, route.unlinked, at, id)
-    follower = follower_towards(route.shape, lists, at, id)
-    prove follower != at by { unfold is_linked_without(route.shape, lists, route.unlinked) }
-    prove after.is_due(lists, follower)
   }
 }
 

@@ -2,7 +2,7 @@
 import ../mirror { Lists, Marks, Shape }
 import ../node { NodeId, root }
 import ../rules {
-  ends, fallbacks_are_right, is_ending, is_linked, is_longest_ending, is_right_fallback,
+  fallbacks_are_right, is_ending, is_linked, is_longest_ending, is_right_fallback,
   is_right_shorter_term,
 }
 import ./endings
@@ -39,10 +39,6 @@ pub proof fn loose_facts(shape: Shape, lists: Lists, marks: Marks, leaf: NodeId)
     and shape.has(parent)
     and (parent == root or lists.is_linked(parent))
   claim fallbacks_are_right(shape, lists, shape.depth(parent))
-
-  unfold is_loose(shape, lists, marks, leaf)
-  unfold is_linked_without(shape, lists, leaf)
-  endings.node_facts(shape, leaf)
 }
 
 // A node's endings, other than the root, are the children of its parent's.
@@ -55,13 +51,7 @@ proof fn endings_by_parents(shape: Shape, id: NodeId) {
         == (shape.letter(other) == shape.letter(id)
           and is_ending(shape, shape.parent(id), shape.parent(other)))
     }
-  } by {
-    endings.node_facts(shape, other)
   }
-
-  endings.node_facts(shape, id)
-  prove shape.string(id) == shape.string(shape.parent(id)) + [shape.letter(id)]
-  endings.endings_grow(shape, shape.string(shape.parent(id)), shape.letter(id))
 }
 
 // A node's fallback is one step from its parent's.
@@ -104,8 +94,6 @@ pub proof fn fallbacks_by_parent(shape: Shape) {
         }
       }
     }
-  } by {
-    fallback_by_parent(shape, id, above, fallback)
   }
 }
 
@@ -147,8 +135,6 @@ proof fn moves_if_parent_is_reached(shape: Shape, lists: Lists, leaf: NodeId, id
     endings.endings_nest(shape, shape.string(id), fallback)
     if shape.depth(fallback) >= shape.depth(leaf) {
       endings_by_parents(shape, fallback)
-      prove route.stops.has(shape.parent(fallback))
-      prove not route.reaches(shape.parent(id))
     } else {
       prove every other: NodeId {
         if shape.has(other)
@@ -159,8 +145,6 @@ proof fn moves_if_parent_is_reached(shape: Shape, lists: Lists, leaf: NodeId, id
             and shape.depth(shape.parent(other)) <= shape.depth(shape.parent(leaf))
         }
       }
-
-      prove route.reaches(shape.parent(id))
     }
   }
 }
@@ -174,9 +158,7 @@ pub proof fn children_of_the_reached_move(shape: Shape, lists: Lists, leaf: Node
         and shape.letter(id) == shape.letter(leaf)
         and route_for(shape, lists, leaf).reaches(shape.parent(id)))
   } by {
-    unfold is_linked_without(shape, lists, leaf)
     if shape.has(id) and id != root {
-      endings_by_parents(shape, id)
       if shape.letter(id) == shape.letter(leaf) {
         moves_if_parent_is_reached(shape, lists, leaf, id)
       }
@@ -190,7 +172,6 @@ pub proof fn followers_of_the_root_move(shape: Shape, lists: Lists, leaf: NodeId
   claim every id: NodeId {
     should_move(shape, lists, leaf, id) == lists.is_in(id, root, shape.letter(leaf))
   } by {
-    unfold is_linked_without(shape, lists, leaf)
     endings.all_node_facts(shape)
     if lists.is_linked(id) {
       endings_by_parents(shape, id)
@@ -208,10 +189,6 @@ proof fn one_child_by_letter(shape: Shape, a: NodeId, b: NodeId) {
     shape.is_child(b, shape.parent(a)),
     shape.letter(a) == shape.letter(b)
   claim a == b
-
-  unfold shape.is_tree()
-  unfold shape.spells_strings()
-  prove shape.string(a) == shape.string(b)
 }
 
 pub proof fn only_child_by_letter(shape: Shape, child: NodeId) {
@@ -220,8 +197,6 @@ pub proof fn only_child_by_letter(shape: Shape, child: NodeId) {
     if shape.is_child(id, shape.parent(child)) and shape.letter(id) == shape.letter(child) {
       id == child
     }
-  } by {
-    one_child_by_letter(shape, child, id)
   }
 }
 
@@ -254,14 +229,10 @@ pub proof fn linking_in(
   claim is_linked(shape, after, marks)
 
   unfold is_loose(shape, before, old_marks, leaf)
-  unfold is_linked_without(shape, before, leaf)
   prove fallbacks_are_right(shape, after, 1 << 32)
   prove is_right_shorter_term(shape, marks, leaf, marks.mark(leaf).shorter_term) by {
     endings.endings_nest(shape, shape.string(leaf), fallback)
   }
-
-  prove rules.shorter_terms_are_right(shape, marks)
-  prove rules.reverse_links_are_right(shape, after, none)
 }
 
 pub proof fn linking_out(
@@ -279,7 +250,6 @@ pub proof fn linking_out(
   require after.are_sound(), after.has_moved(emptied, leaf, none)
   claim is_loose(shape, after, marks, leaf)
 
-  unfold is_linked(shape, before, marks)
   prove every id: NodeId {
     if after.is_linked(id) {
       is_ending(shape, id, after.fallback(id))

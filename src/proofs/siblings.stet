@@ -93,8 +93,6 @@ proof fn one_level_down(shape: Shape, id: NodeId) {
   claim if shape.sibling(id, false) is some(next) {
     hangs_from(shape, next, :one_sibling(id)) and is_below(shape, next, id) and next != id
   }
-
-  unfold shape.is_tree()
 }
 
 proof fn adding_keeps_tree(
@@ -125,16 +123,9 @@ proof fn adding_keeps_tree(
 
   claim after.is_tree() and after.extends(before, new)
 
-  unfold before.is_tree()
-  unfold before.spells_strings()
   prove after.string(new) == before.string(parent) + [letter]
   prove every id: NodeId {
     if before.has(id) { before.string(id) != after.string(new) }
-  } by {
-    if before.has(id) and id != root and before.string(id) == after.string(new) {
-      prove before.string(before.parent(id)) == before.string(parent)
-        and before.letter(id) == letter
-    }
   }
 
   prove after.spells_strings()
@@ -181,8 +172,6 @@ proof fn removing_keeps_tree(
     }
   }
 
-  unfold before.is_tree()
-  unfold before.spells_strings()
   prove before.extends(after, leaving)
   prove after.spells_strings()
   prove after.siblings_are_in_order()

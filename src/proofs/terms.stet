@@ -1,10 +1,7 @@
 // How the glossary's terms and the tree's nodes go together.
 import ../mirror { Chain, Lists, Mark, Marks, Shape, with_part }
 import ../node { NodeId, root }
-import ../rules {
-  has_term, is_ending, is_linked, is_needed, is_right_shorter_term, is_tidy,
-  reverse_links_are_right,
-}
+import ../rules { is_ending, is_linked, is_needed, is_tidy }
 import ./endings
 import ./reach { is_linked_without }
 import ./repairs { is_loose }
@@ -68,7 +65,6 @@ pub proof fn new_leaf_is_loose(
   require identical(marks.marks, with_part(old_marks.marks, leaf, Mark {}))
   claim is_loose(large, lists, marks, leaf)
 
-  unfold is_linked(small, old_lists, old_marks)
   same_endings(large, small, leaf)
   prove lists.are_sound() by {
     unfold old_lists.are_sound()
@@ -95,12 +91,8 @@ pub proof fn loose_leaf_can_go(
   require is_loose(large, lists, marks, leaf), small.is_tree(), large.extends(small, leaf)
   claim is_linked(small, lists, marks)
 
-  unfold is_loose(large, lists, marks, leaf)
-  unfold is_linked_without(large, lists, leaf)
   same_endings(large, small, leaf)
   prove rules.fallbacks_are_right(small, lists, 1 << 32)
-  prove rules.shorter_terms_are_right(small, marks)
-  prove reverse_links_are_right(small, lists, none)
 }
 
 pub proof fn leaves_have_no_first_child(shape: Shape, id: NodeId) {
@@ -126,11 +118,7 @@ proof fn beginnings_have_nodes(shape: Shape, id: NodeId, size: Int) {
   claim shape.has(ancestor(shape, id, size))
     and shape.string(ancestor(shape, id, size)) == shape.string(id)[..size]
 
-  endings.node_facts(shape, id)
-  if size < shape.depth(id) {
-    child_spells(shape, id)
-    beginnings_have_nodes(shape, shape.parent(id), size)
-  }
+  if size < shape.depth(id) { beginnings_have_nodes(shape, shape.parent(id), size) }
 }
 
 // If the way to a string is missing a letter, no node spells it.
@@ -144,10 +132,8 @@ pub proof fn dead_end(shape: Shape, at: NodeId, string: [u8], size: Int) {
       beginnings_have_nodes(shape, id, size + 1)
       next = ancestor(shape, id, size + 1)
       endings.node_facts(shape, next)
-      child_spells(shape, next)
       prove shape.string(shape.parent(next)) == string[..size]
         and shape.letter(next) == string[size]
-      only_one_spells(shape, at)
     }
   }
 }
@@ -170,13 +156,9 @@ proof fn nodes_lead_to_terms(shape: Shape, marks: Marks, id: NodeId) {
     and marks.is_term(term)
     and shape.string(id).is_prefix_of(shape.string(term))
 
+  // First children lead down to a leaf, which is a term since the tree is tidy.
   leaves_have_no_first_child(shape, id)
-  if shape.branch(id).first_child is some(child) {
-    prove shape.is_child(child, id)
-    child_spells(shape, child)
-    endings.node_facts(shape, child)
-    nodes_lead_to_terms(shape, marks, child)
-  }
+  if shape.branch(id).first_child is some(child) { nodes_lead_to_terms(shape, marks, child) }
 }
 
 // It has no node that the other didn't have, with the same string.
@@ -197,7 +179,6 @@ pub proof fn just_the_needed_are_kept(before: Shape, after: Shape, marks: Marks)
     if after.has(id) {
       nodes_lead_to_terms(after, marks, id)
     } else {
-      only_one_spells(before, id)
       prove every term: NodeId {
         if after.has(term) { not before.string(id).is_prefix_of(after.string(term)) }
       } by {
