@@ -1,0 +1,50 @@
+# Reviews
+
+## 2027-01-08
+I read the code and its claims, and tried the built program. It gave the right answers for 400
+generated edits, 89 of them killed, with caches from one page up, and for a million terms in random
+order, in Latin and in Chinese letters. So did odd folder and term names, a folder reached through a
+link or inside another, scripts from pipes and links, and a scan appended to its own script. I found
+no fault in the links or the scans themselves.
+
+### Bugs, worst first
+1. **A journal is applied to any page file.** Back up `g`, remove "mana potion", and let a later edit
+   leave its journal, as a kill or a full disk does. Then restore with `cp backup/* g/`. Commands
+   should see one whole glossary or refuse, by rules 1 and 2. But a scan missed "mana potion" and
+   exited with 0, and the next edit made the mixture permanent. `check` found wrong links.
+2. **An edit writes into a folder that it hasn't locked.** While `g add --from FILE` runs, do
+   `mv g old; mv other g`, and kill the edit once it has committed. It should be in one glossary or in
+   none. But its journal landed in `other`, whose own terms were gone. An edit that was waiting for
+   the lock during such a swap also ran in the middle of a scan of the new `g`, against rule 5.
+3. **`add --from a --from b` ignores `a`,** and succeeds. It should take both files, or refuse.
+4. **A term on the command line can be saved as other bytes.** `add $'caf\xe9'` isn't UTF-8, so it
+   should be refused, as it is in a file. It was saved with U+10FEE9 for its last letter, which no
+   script has. A real U+10FEE9 was saved as four other characters.
+5. **A private glossary's journal isn't private.** After `chmod 600 g/glossary.pages`, only its owner
+   should be able to read its terms. But the journal had mode 644, and a crash leaves it there.
+6. **`add`, `check` and `stats` exit with 101 if their output can't be written,** as with
+   `> /dev/full`. README.md gives 1, and 101 is also the code for a panic.
+
+### For the owner to decide
+Each of these follows from a choice that README.md or NOTES.md names, and could hurt a user.
+- **A script in another encoding passes in silence.** With "café" and "魔法" as terms, scripts in
+  Windows-1252, Shift JIS, big-endian UTF-32 or UTF-16 with no byte-order mark had no hits, and exited
+  with 0. So did "café" with a combining accent. A file of terms in UTF-16 with no mark added terms
+  full of NULs. A scan could refuse or warn of invalid UTF-8 and NULs, at the cost of binary scripts.
+- **Joined files of terms hide a term.** If `a` and `b` begin with byte-order marks, as Windows often
+  saves them, `cat a b | glossary g add --from -` makes the second mark part of a term, which is then
+  not found. The mark could be dropped from every line, and refused at the start of a term.
+- **An edit can wait for ever.** Three loops of overlapping scans kept an `add` out for all of their
+  20 s. And `glossary g list | xargs glossary g remove` hangs on a large glossary, since each end
+  waits for the other, though `remove --from -` works. If edits went first, one stalled scan would
+  hold up every other scan as well. To cure both, readers would need snapshots.
+- **An edit can cost more than a rebuild.** Adding 46,000 lowercase words to a million capitalized
+  terms took 61 s, and 2,000 of them 26 s, though loading them all afresh took 8 s. Terms that repeat
+  one letter take quadratic time: "b" and 20,000 a's, and then just the a's, took 21 s. A cure needs
+  an index of the reverse links by letter, and so a new file format.
+- **A page that's intact but out of date gives wrong scans, and `check` can miss it.** After
+  `add abc a`, `remove a` and `add ab`, I put back the first version of page 1. A scan of "ab" found
+  "a", and `check` said ok. A disk that drops a write, or a backup taken during an edit, can do this.
+  A cure needs a tree of checksums, and so a new file format.
+- **`list` doesn't always read back.** `add " "` makes a term that `--from` skips as a blank line, so
+  `list | remove --from -` leaves it. Blank terms could be refused.
