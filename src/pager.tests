@@ -1,4 +1,5 @@
 import system { FakeDisk }
+import tasks
 import ./page { blank_page, payload_size }
 
 with Fs, Disk, FileInfo, FileControl = FakeDisk.new()
@@ -9,8 +10,8 @@ data Transaction { steps: List<Step>, gives_up: Bool }
 
 fn location(cache_pages: CacheSize = 2) -> Location { Location { folder: "g", cache_pages } }
 
-fn first_bytes() -> List<u8> {
-  var pager = open_to_read(location())
+fn first_bytes(folder: Path = "g") -> List<u8> {
+  var pager = open_to_read(Location { ..location(), folder })
   List.filled_by(pager.page_count(), number => pager.read(u32(number), page => page[0]))
 }
 
@@ -175,4 +176,40 @@ test "a journal that has lost its page file isn't adopted by a new glossary" {
   set_four_pages(7)
   io.remove("g/glossary.pages")
   expect create("g", [blank_page()]) fails FolderProblem.already_exists
+}
+
+test "an edit stays with its own glossary when another takes the folder's name" {
+  create("g", [blank_page()])
+  create("other", [List.filled(page_size, 9)])
+  var pager = open_to_edit(location())
+  pager.write(0, (edit page) => page[0] = 7)
+
+  io.rename("g", "moved")
+  io.rename("other", "g")
+  Disk.resize.answer_next(:failed(:full))  // This leaves the journal where it was committed.
+  pager.commit()
+  expect first_bytes() == [9]
+  expect first_bytes("moved") == [7]
+}
+
+test "an edit that's waiting when its folder is replaced waits for the new one's readers" {
+  create("g", [blank_page()])
+  create("other", [List.filled(page_size, 9)])
+  _ = tasks.all(
+    () => {
+      _ = tasks.sleep(1s)
+      set_four_pages(7)
+    },
+    () => {
+      old_reader = open_to_read(location())
+      _ = tasks.sleep(2s)
+      expect io.swap("g", "other")
+      var new_reader = open_to_read(location())
+      _ = take old_reader
+      _ = tasks.sleep(2s)
+      expect new_reader.read(0, page => page[0]) == 9
+    },
+  )
+
+  expect first_bytes() == [7, 7, 7, 7] and first_bytes("other") == [0]
 }
