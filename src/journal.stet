@@ -17,16 +17,16 @@ pub type Journal {
   old_page_count: u32,              // the size of the page file before this edit
 }
 
-fn draft_path(folder: Path) -> Path { "{folder}/glossary.draft" }
-pub fn journal_path(folder: Path) -> Path { "{folder}/glossary.journal" }
+const draft_name = "glossary.draft"
+pub const journal_name = "glossary.journal"
 
 // Begins a draft. Any earlier one has to have been discarded.
-pub fn start_draft(folder: Path, old_page_count: u32) -> Journal {
-  file = io.create_new(draft_path(folder), replacing: none)
+pub fn start_draft(folder: io.Folder, old_page_count: u32) -> Journal {
+  file = folder.create_new(draft_name, replacing: none)
   Journal { file, positions: Map(), old_page_count }
 }
 
-pub fn discard_draft(folder: Path) { io.remove(draft_path(folder), durable: false) }
+pub fn discard_draft(folder: io.Folder) { folder.remove(draft_name, durable: false) }
 
 // Seals a page and puts it in the draft, in place of any earlier version.
 pub fn Journal.write(edit self, number: PageNumber, edit page: [u8]) {
@@ -67,14 +67,14 @@ pub fn read_sealed(file: io.File, position: u32, edit page: [u8]) -> PageNumber?
 }
 
 // Makes a draft the journal. The rename is the moment at which the edit happens.
-pub fn Journal.commit(take self, folder: Path) {
+pub fn Journal.commit(take self, folder: io.Folder) {
   // The draft is on the disk, with nothing written after the sync, before it becomes the journal.
-  claim before io.rename(_, _, _) {
+  claim before io.Folder.rename(_, _, _) {
     any io.File.sync(synced) returned _ { synced.name == old @file.name }
   }
 
   claim before io.File.write_at(_, _, _) { io.File.sync never called }
-  claim if succeeds { io.rename(durable: true) returned _ }
+  claim if succeeds { io.Folder.rename(durable: true) returned _ }
 
   count = u32(@positions.size)
   var mark = blank_page()
@@ -84,7 +84,7 @@ pub fn Journal.commit(take self, folder: Path) {
   @file.write_at(offset_of(count), mark)
   @file.sync()
   (take @file).close()
-  io.rename(draft_path(folder), journal_path(folder))
+  folder.rename(draft_name, journal_name)
 }
 
 spec fn lists_all_read(positions: Map<PageNumber, u32>) -> Bool {
@@ -93,9 +93,14 @@ spec fn lists_all_read(positions: Map<PageNumber, u32>) -> Bool {
   }
 }
 
+// The names in the folder have been put on the disk.
+spec fn is_synced(folder: io.Folder) -> Bool {
+  any io.Folder.sync(synced, path) returned _ { synced.name == folder.name and path == "" }
+}
+
 // Opens the committed journal, if there is one, and verifies all of it.
-pub fn open(folder: Path) -> Journal? {
-  claim if succeeds and result is not none { io.sync(folder) returned _ }
+pub fn open(folder: io.Folder) -> Journal? {
+  claim if succeeds and result is not none { is_synced(folder) }
 
   // It lists every page before the end mark, each by the number that it was sealed with.
   claim if succeeds and result is some(found) {
@@ -104,11 +109,11 @@ pub fn open(folder: Path) -> Journal? {
     }
   }
 
-  file = io.open(journal_path(folder)) catch io.Error { reason: :missing, .. } { return none }
+  file = folder.open(journal_name) catch io.Error { reason: :missing, .. } { return none }
 
   // Whoever renamed the journal may have been killed before its name was on the disk. Nobody may
   // see its edit, or copy it, while a power cut could still undo it.
-  io.sync(folder)
+  folder.sync()
 
   var positions = Map<PageNumber, u32>(), page = blank_page()
   loop {
@@ -136,17 +141,17 @@ spec fn was_written(number: PageNumber) -> Bool {
 
 // Moves a committed edit into the page file, if there is one. It's safe to repeat after any
 // failure.
-pub fn checkpoint(folder: Path, pages: io.File) {
+pub fn checkpoint(folder: io.Folder, pages: io.File) {
   // The page file only changes while a whole journal is safely on the disk.
-  claim before io.File.resize(_, _) { open returned some(_) and io.sync(folder) returned _ }
-  claim before io.File.write_at(_, _, _) { open returned some(_) and io.sync(folder) returned _ }
+  claim before io.File.resize(_, _) { open returned some(_) and is_synced(folder) }
+  claim before io.File.write_at(_, _, _) { open returned some(_) and is_synced(folder) }
 
   // The journal is only removed once all that was written to the page file is on the disk.
-  claim before io.remove(_, _) {
+  claim before io.Folder.remove(_, _) {
     any io.File.sync(synced) returned _ { synced.name == pages.name }
   }
 
-  claim before io.remove(_, _) { io.File.write_at never failed }
+  claim before io.Folder.remove(_, _) { io.File.write_at never failed }
   claim after io.File.sync(_) returned _ { io.File.write_at never called }
 
   // Each write is of a whole page that was read from the journal, and goes to that page's place.
@@ -159,7 +164,7 @@ pub fn checkpoint(folder: Path, pages: io.File) {
 
   // No page is left out: the journal is only removed once each of its pages has been written.
   claim open.calls.size <= 1
-  claim before io.remove(_, _) {
+  claim before io.Folder.remove(_, _) {
     any open returned some(committed) {
       every number, _ in committed.positions { was_written(number) }
     }
@@ -168,7 +173,7 @@ pub fn checkpoint(folder: Path, pages: io.File) {
   // A journal that's there is finished, and nothing is cut off but what its edit added.
   claim if succeeds { open returned _ }
   claim if succeeds {
-    after open returned some(_) { io.remove returned _ }
+    after open returned some(_) { io.Folder.remove returned _ }
   }
 
   claim before io.File.resize(_, size) {
@@ -191,5 +196,5 @@ pub fn checkpoint(folder: Path, pages: io.File) {
   }
 
   pages.sync()
-  io.remove(journal_path(folder))
+  folder.remove(journal_name)
 }

@@ -2,13 +2,14 @@ import system { FakeDisk }
 
 with Fs, Disk, FileInfo, FileControl = FakeDisk.new()
 
+fn folder() -> io.Folder { io.Folder.open_to_edit("g") }
 fn page_of(byte: u8) -> List<u8> { List.filled(page_size, byte) }
 
 // Makes a page file of two pages, and a draft that changes the second and adds a third.
 fn draft_edit() -> Journal {
   io.make_folders("g")
   io.save("g/pages", page_of(1) + page_of(2))
-  var draft = start_draft("g", 2)
+  var draft = start_draft(folder(), 2)
   for (number, byte) in [(2, 8), (1, 6), (1, 7)] {
     var page = page_of(u8(byte))
     draft.write(u32(number), edit page)
@@ -17,7 +18,10 @@ fn draft_edit() -> Journal {
   draft
 }
 
-fn recover() { checkpoint("g", io.open_to_write("g/pages", create: false)) }
+fn recover() {
+  checkpoint(folder(), io.open_to_write("g/pages", create: false))
+}
+
 fn first_bytes() -> List<u8> { io.read("g/pages").chunks(page_size).map(page => page[0]) }
 
 test "a draft reads back its latest version of a page, and changes nothing else" {
@@ -31,7 +35,7 @@ test "a draft reads back its latest version of a page, and changes nothing else"
 }
 
 test "a checkpoint moves a committed edit into the page file" {
-  draft_edit().commit("g")
+  draft_edit().commit(folder())
   expect first_bytes() == [1, 2]
 
   recover()
@@ -40,7 +44,7 @@ test "a checkpoint moves a committed edit into the page file" {
 }
 
 test "a checkpoint that lost power is finished by the next one" {
-  draft_edit().commit("g")
+  draft_edit().commit(folder())
   Disk.power_loss_after = each(0..8)
   recover() catch io.Error(_) {}
   Disk.restart(each(0..10))
@@ -50,7 +54,7 @@ test "a checkpoint that lost power is finished by the next one" {
 }
 
 test "a damaged journal is reported, and none of it is copied" {
-  draft_edit().commit("g")
+  draft_edit().commit(folder())
   var bytes = io.read("g/glossary.journal")
   position = each(0..3) * page_size
   match each(0..5) {

@@ -20,11 +20,30 @@ claim never uses io.File.write_at except [
 // A path may come to name another glossary at any moment. So paths only serve to find the folder
 // and the input, and a glossary's files are all reached through its open folder.
 claim never uses files except [
-  io.reader_or_stdin, io.Reader.each_line, io.Reader.fill, io.Reader.next,
-  io.stat, io.Folder.open_or_create, io.Folder.open_to_edit, io.Folder.open_to_read,
-  io.Folder.create_new, io.Folder.exists, io.Folder.lock, io.Folder.open, io.Folder.open_to_write,
-  io.Folder.remove, io.Folder.rename, io.Folder.save_new, io.Folder.stat, io.Folder.sync,
-  io.File.close, io.File.read_at, io.File.resize, io.File.size, io.File.sync, io.File.write_at,
+  io.reader_or_stdin,
+  io.Reader.each_line,
+  io.Reader.fill,
+  io.Reader.next,
+  io.stat,
+  io.Folder.open_or_create,
+  io.Folder.open_to_edit,
+  io.Folder.open_to_read,
+  io.Folder.create_new,
+  io.Folder.exists,
+  io.Folder.lock,
+  io.Folder.open,
+  io.Folder.open_to_write,
+  io.Folder.remove,
+  io.Folder.rename,
+  io.Folder.save_new,
+  io.Folder.stat,
+  io.Folder.sync,
+  io.File.close,
+  io.File.read_at,
+  io.File.resize,
+  io.File.size,
+  io.File.sync,
+  io.File.write_at,
 ]
 
 // Keeps a glossary in a folder, and finds its terms in scripts.

@@ -25,7 +25,8 @@ pub FolderProblem is Shown {
 type Frame { number: PageNumber? = none, is_dirty: Bool = false, was_used: Bool = false }
 
 pub type Pager {
-  location: Location,
+  folder: io.Folder,
+  cache_pages: CacheSize,
   lock: io.Lock,
   file: io.File,
   journal: Journal?,  // an editor's draft, or the committed journal that a reader found
@@ -36,38 +37,56 @@ pub type Pager {
   clock_hand: Size = 0,
 }
 
-fn pages_path(folder: Path) -> Path { "{folder}/glossary.pages" }
+const pages_name = "glossary.pages"
 
 // Makes the folder if it's missing, and a page file in it that has these pages.
-pub fn create(folder: Path, take pages: List<List<u8>>) {
-  io.make_folders(folder)
-  _lock = io.lock("{folder}/")
-  if io.exists(journal.journal_path(folder)) { fail FolderProblem.already_exists }
+pub fn create(path: Path, take pages: List<List<u8>>) {
+  folder = io.Folder.open_or_create(path)
+  _lock = folder.lock()
+  if folder.exists(journal.journal_name) { fail FolderProblem.already_exists }
 
   for number in 0..pages.size { seal(edit pages[number], u32(number)) }
-  io.save_new(
-    pages_path(folder),
-    pages.flat_map(page => page),
-  ) catch io.Error { reason: :exists, .. } {
+  folder.save_new(pages_name, pages.flat_map(page => page)) catch io.Error { reason: :exists, .. } {
     fail FolderProblem.already_exists
   }
 }
 
-fn open_locked(folder: Path, is_edit: Bool) -> (io.Lock, io.File) {
+// Locks the folder that's at a path. If another takes its place during the wait, it locks that one.
+fn lock_folder(path: Path, is_edit: Bool) -> (io.Folder, io.Lock) {
+  loop {
+    folder = if is_edit { io.Folder.open_to_edit(path) } else { io.Folder.open_to_read(path) }
+    lock = folder.lock(shared: not is_edit)
+    if folder.stat() is some(locked) and io.stat(path) is some(now) and now.is_same_file(locked) {
+      return (folder, lock)
+    }
+  }
+}
+
+fn open_locked(path: Path, is_edit: Bool) -> (io.Folder, io.Lock, io.File) {
   {
-    lock = io.lock("{folder}/", shared: not is_edit)
-    path = pages_path(folder)
-    (lock, if is_edit { io.open_to_write(path, create: false) } else { io.open(path) })
+    (folder, lock) = lock_folder(path, is_edit)
+    file = if is_edit {
+      folder.open_to_write(pages_name, create: false)
+    } else {
+      folder.open(pages_name)
+    }
+
+    (folder, lock, file)
   } catch io.Error { reason: :missing, .. } {
     fail FolderProblem.no_glossary
   }
 }
 
-fn Pager.new(location: Location, take lock: io.Lock, take file: io.File) -> Pager {
-  committed = journal.open(location.folder)
+fn Pager.new(
+  take folder: io.Folder,
+  cache_pages: CacheSize,
+  take lock: io.Lock,
+  take file: io.File,
+) -> Pager {
+  committed = journal.open(folder)
   count = if committed is some(found) { found.page_count() } else { whole_pages_in(file) }
   frame_of = List<u32?>.filled(count, none)
-  Pager { location, lock, file, journal: committed, saved_page_count: count, frame_of }
+  Pager { folder, cache_pages, lock, file, journal: committed, saved_page_count: count, frame_of }
 }
 
 fn whole_pages_in(file: io.File) -> u32 {
@@ -76,36 +95,36 @@ fn whole_pages_in(file: io.File) -> u32 {
 
 // Opens the pages beside other readers. It waits for an edit that's under way.
 pub fn open_to_read(location: Location) -> Pager {
-  (lock, file) = open_locked(location.folder, is_edit: false)
-  Pager.new(location, lock, file)
+  (folder, lock, file) = open_locked(location.folder, is_edit: false)
+  Pager.new(folder, location.cache_pages, lock, file)
 }
 
 // Opens the pages for one edit, once nobody else is using them, and recovers from any crash.
 pub fn open_to_edit(location: Location) -> Pager {
-  (lock, file) = open_locked(location.folder, is_edit: true)
-  journal.checkpoint(location.folder, file)
-  journal.discard_draft(location.folder)
-  Pager.new(location, lock, file)
+  (folder, lock, file) = open_locked(location.folder, is_edit: true)
+  journal.checkpoint(folder, file)
+  journal.discard_draft(folder)
+  Pager.new(folder, location.cache_pages, lock, file)
 }
 
 // Saves all that was written. If that fails, either all of it is saved or none is.
 pub fn Pager.commit(take self) {
   {
     for frame in 0..@frames.size { @spill(frame) }
-    if @journal.take() is some(draft) { draft.commit(@location.folder) }
+    if @journal.take() is some(draft) { draft.commit(@folder) }
   } catch e {
     @abandon()
     fail e
   }
 
-  journal.checkpoint(@location.folder, @file) catch io.Error(e) {
+  journal.checkpoint(@folder, @file) catch io.Error(e) {
     Log.line("the edit is saved, but stays in the journal until the next one: {e}")
   }
 }
 
 // Gives up an edit. This only frees the draft's space early, since the next edit discards it too.
 pub fn Pager.abandon(take self) {
-  journal.discard_draft(@location.folder) catch _ {}
+  journal.discard_draft(@folder) catch _ {}
 }
 
 pub fn Pager.page_count(self) -> Size { @frame_of.size }
@@ -160,7 +179,7 @@ fn Pager.load(edit self, number: PageNumber) -> u32 {
 // Returns a frame that holds no page. Once the cache is full, the clock algorithm picks a page that
 // hasn't been used lately to give way.
 fn Pager.vacate_frame(edit self) -> Int {
-  if @frames.size < @location.cache_pages {
+  if @frames.size < @cache_pages {
     @frames.push(Frame {})
     @memory.grow_by(page_size, 0)
     return @frames.size - 1
@@ -179,9 +198,7 @@ fn Pager.advance_clock(edit self) { @clock_hand = (@clock_hand + 1) % @frames.si
 // Writes a frame's page to the draft, if it has changed.
 fn Pager.spill(edit self, frame: Int) {
   Frame { number: some(number), is_dirty: true, .. } = @frames[frame] else return
-  if @journal is none {
-    @journal = journal.start_draft(@location.folder, @saved_page_count)
-  }
+  if @journal is none { @journal = journal.start_draft(@folder, @saved_page_count) }
 
   edit draft = @journal else panic("the draft was just started")
   start = frame * page_size
