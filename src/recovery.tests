@@ -5,6 +5,7 @@ import ./arena
 import ./audit
 import ./edits { Term }
 import ./model { Word }
+import ./page { Damaged }
 import ./pager { Location }
 import ./scan { Scanner }
 import ./tree
@@ -142,4 +143,27 @@ test "a second fault at any point in the recovery from a first loses nothing" {
 
   second = Attempt { ..first, toggled: [long_term, "ba"], fault: fault_after(each(0..12)) }
   expect_survives([first, second], [Set.of(["ab", "b"])])
+}
+
+// Makes an edit whose checkpoint fails, and returns the journal that it leaves.
+fn edit_leaving_journal(toggled: [Text]) -> List<u8> {
+  Disk.resize.answer_next(:failed(:full))
+  expect try_edit(toggled, 4)
+  io.read("g/glossary.journal")
+}
+
+test "a backup that's restored beside a later edit's journal isn't mixed with it" {
+  arena.create("g")
+  expect try_edit(["ab", long_term], 4)
+  backup = io.read("g/glossary.pages")
+  expect try_edit([long_term], 4)
+  _ = edit_leaving_journal(["a"])
+
+  io.save("g/glossary.pages", backup)
+  expect arena.open_to_read(location()) fails Damaged { .. }
+  expect try_edit(["b"], 4) fails Damaged { .. }
+  expect io.read("g/glossary.pages") == backup
+
+  io.remove("g/glossary.journal")
+  expect saved_terms() == Set.of(["ab", long_term])
 }
