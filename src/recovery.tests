@@ -167,3 +167,64 @@ test "a backup that's restored beside a later edit's journal isn't mixed with it
   io.remove("g/glossary.journal")
   expect saved_terms() == Set.of(["ab", long_term])
 }
+
+data Version { pages: List<u8>, terms: Set<Text> }
+data Step { before: Version, journal: List<u8>, after: Version }
+
+// It edits any one of the earlier versions, so their history may branch, as it does after a
+// restore.
+data Branch { from: u8, toggled: Word, also_toggled: Word?, toggles_long_term: Bool }
+type FewBranches = List<Branch> where it.size <= 5
+
+fn current_version() -> Version {
+  Version { pages: io.read("g/glossary.pages"), terms: saved_terms() }
+}
+
+fn step_from(before: Version, toggled: [Text]) -> Step {
+  io.save("g/glossary.pages", before.pages)
+  journal = edit_leaving_journal(toggled)
+  expect try_edit([], 4)
+  Step { before, journal, after: current_version() }
+}
+
+// Puts a journal beside each version of the page file in turn.
+fn expect_only_fits_its_own(step: Step, versions: [Version]) {
+  for version in versions {
+    io.save("g/glossary.pages", version.pages)
+    io.save("g/glossary.journal", step.journal)
+    if version == step.before or version == step.after {
+      expect saved_terms() == step.after.terms
+      expect try_edit([], 4) and current_version() == step.after
+    } else {
+      expect saved_terms() fails Damaged { .. }
+      expect try_edit([], 4) fails Damaged { .. }
+      expect io.read("g/glossary.pages") == version.pages
+      expect io.read("g/glossary.journal") == step.journal
+    }
+  }
+}
+
+test "a journal is used with the version before or after its edit, and with no other" (
+  branches: FewBranches,
+) {
+  arena.create("g")
+  var versions: List<Version> = [current_version()], steps = List<Step>()
+  for branch in branches {
+    var toggled: List<Text> = [branch.toggled.text()]
+    if branch.also_toggled is some(word) { toggled.push(word.text()) }
+    if branch.toggles_long_term { toggled.push(long_term) }
+    step = step_from(versions[branch.from % versions.size], toggled)
+    versions.push(step.after)
+    steps.push(step)
+  }
+
+  for step in steps { expect_only_fits_its_own(step, versions) }
+}
+
+test "versions that have the same header are told apart" {
+  arena.create("g")
+  expect try_edit(["abc", "a"], 4)
+  first = current_version()
+  second = step_from(first, ["a", "ab"]).after
+  expect_only_fits_its_own(step_from(second, ["b"]), [first, second])
+}
