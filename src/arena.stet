@@ -12,6 +12,11 @@ import ./rules
 const slots_per_page = payload_size / slot_size
 const magic = "glossary 1\n"  // The number is the version of the pages' layout.
 
+// Page 0 ends with bytes that each edit draws afresh, so that a journal can tell any two versions
+// apart, even if their headers are the same.
+const stamp_size = 8
+const stamp_at = payload_size - stamp_size
+
 pub data Header {
   term_count: u32 = 0,
   node_count: u32 = 1,  // with the root
@@ -125,7 +130,6 @@ pub fn create(folder: Path) {
 }
 
 fn Arena.new(take pages: Pager) -> Arena {
-  if pages.page_count() == 0 { fail Damaged { problem: "the page file is empty" } }
   header = pages.read(0, read_header)
     else fail Damaged { problem: "its header isn't one that this version can read" }
   last = NodeId.of(header.slot_count) else fail Damaged { problem: "it has no root" }
@@ -146,8 +150,11 @@ pub fn transact<E>(location: Location, change: fn(edit Arena) fails E | Damaged 
   before = arena.header
   {
     change(edit arena)
-    if arena.header != before {
-      arena.pager.write(0, (edit page) => write_header(arena.header, edit page))
+    if arena.header != before or arena.pager.has_changes() {
+      arena.pager.write(0, (edit page) => {
+        write_header(arena.header, edit page)
+        page[stamp_at..payload_size].copy_from(Random.bytes(stamp_size))
+      })
     }
   } catch e {
     (take arena.pager).abandon()

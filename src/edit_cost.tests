@@ -13,7 +13,8 @@ type Edit = add(Term) | remove(Term)
 type Step = add(Word) | remove(pick: u8)
 type Steps = List<Step> where it.size <= 8
 
-// In pages. `read` leaves out the journal, which is read back twice for each page that's written.
+// In pages. `read` leaves out the journal, which is read back twice for each page that's written,
+// and the read of page 0 by which the journal is matched to the page file.
 data Cost { read: Int, written: Int }
 
 fn location() -> Location { Location { folder: "g", cache_pages: 1000 } }
@@ -42,7 +43,8 @@ fn cost_of(change: Edit) -> Cost {
   new_writes = Disk.write_at.calls[writes..]
   expect new_writes.all(call => call.args.data.size == page_size)
   written = new_writes.size / 2
-  Cost { read: pages_read() - reads - 2 * written - Int(written > 0), written }
+  journal_reads = if written > 0 { 2 * written + 2 } else { 0 }
+  Cost { read: pages_read() - reads - journal_reads, written }
 }
 
 test "an edit leaves alone the pages of terms that have nothing to do with it" (steps: Steps) {

@@ -4,26 +4,36 @@
 // the draft and renames it to be the journal. A checkpoint then copies those pages into the page
 // file, and removes the journal. So a draft means nothing after a crash, and a journal is always
 // whole: one that isn't has been damaged, and is reported instead of dropped.
+//
+// A journal only makes sense with the version of the page file that it was written for, and a
+// restored backup may be another. A version is known by the checksum of its page 0, so each edit
+// has to make that page unlike any other version's.
 import io
-import ./page { Damaged, PageNumber, blank_page, offset_of, page_size, seal, sealed_number }
+import ./page {
+  Damaged, PageNumber, blank_page, checksum_of, offset_of, page_size, seal, sealed_number,
+}
 
 // The end mark is a page with a number that no real page has.
 const end_mark: PageNumber = 0xffff_ffff
+
+// Journals from before versions were recorded have this in place of one.
+const unknown_version = 0
 
 // A draft, or a committed journal.
 pub type Journal {
   file: io.File,
   positions: Map<PageNumber, u32>,  // where each page's latest version is in the file
   old_page_count: u32,              // the size of the page file before this edit
+  old_version: u32,                 // and its version then
 }
 
 const draft_name = "glossary.draft"
 pub const journal_name = "glossary.journal"
 
 // Begins a draft. Any earlier one has to have been discarded.
-pub fn start_draft(folder: io.Folder, old_page_count: u32) -> Journal {
+pub fn start_draft(folder: io.Folder, old_page_count: u32, old_version: u32) -> Journal {
   file = folder.create_new(draft_name, replacing: none)
-  Journal { file, positions: Map(), old_page_count }
+  Journal { file, positions: Map(), old_page_count, old_version }
 }
 
 pub fn discard_draft(folder: io.Folder) { folder.remove(draft_name, durable: false) }
@@ -80,6 +90,7 @@ pub fn Journal.commit(take self, folder: io.Folder) {
   var mark = blank_page()
   mark.store_le32(0, count)
   mark.store_le32(4, @old_page_count)
+  mark.store_le32(8, @old_version)
   seal(edit mark, end_mark)
   @file.write_at(offset_of(count), mark)
   @file.sync()
@@ -132,7 +143,25 @@ pub fn open(folder: io.Folder) -> Journal? {
     fail Damaged { problem: "the journal's end mark doesn't match its pages" }
   }
 
-  Journal { file, positions, old_page_count: page.load_le32(4) }
+  Journal { file, positions, old_page_count: page.load_le32(4), old_version: page.load_le32(8) }
+}
+
+// Fails unless the page file is the version from before this edit, or the edit is being copied to
+// it.
+pub fn Journal.check_belongs_to(self, pages: io.File) {
+  var page = blank_page()
+  if read_sealed(pages, 0, edit page) != 0 { return }  // A checkpoint that's cut off may tear it.
+
+  version = checksum_of(page)
+  if version == @old_version or @old_version == unknown_version { return }
+  if @read(0, edit page) and version == checksum_of(page) { return }
+  fail Damaged {
+    problem: "{journal_name} is for another version of its page file. If you restored a backup that has no journal, remove this one",
+  }
+}
+
+spec fn was_matched(pages: io.File) -> Bool {
+  any Journal.check_belongs_to(_, checked) returned _ { checked.name == pages.name }
 }
 
 spec fn was_written(number: PageNumber) -> Bool {
@@ -145,6 +174,10 @@ pub fn checkpoint(folder: io.Folder, pages: io.File) {
   // The page file only changes while a whole journal is safely on the disk.
   claim before io.File.resize(_, _) { open returned some(_) and is_synced(folder) }
   claim before io.File.write_at(_, _, _) { open returned some(_) and is_synced(folder) }
+
+  // It's never cut or written to for another version's journal.
+  claim before io.File.resize(file, _) { was_matched(file) }
+  claim before io.File.write_at(file, _, _) { was_matched(file) }
 
   // The journal is only removed once all that was written to the page file is on the disk.
   claim before io.Folder.remove(_, _) {
@@ -182,6 +215,7 @@ pub fn checkpoint(folder: io.Folder, pages: io.File) {
   }
 
   committed = open(folder) else return
+  committed.check_belongs_to(pages)
 
   // After a failed sync, blocks that were new to a file may never be saved, even if they're written
   // again. Cutting them off first makes them new again.

@@ -8,8 +8,10 @@ fn page_of(byte: u8) -> List<u8> { List.filled(page_size, byte) }
 // Makes a page file of two pages, and a draft that changes the second and adds a third.
 fn draft_edit() -> Journal {
   io.make_folders("g")
-  io.save("g/pages", page_of(1) + page_of(2))
-  var draft = start_draft(folder(), 2)
+  var first = page_of(1)
+  seal(edit first, 0)
+  io.save("g/pages", first + page_of(2))
+  var draft = start_draft(folder(), 2, checksum_of(first))
   for (number, byte) in [(2, 8), (1, 6), (1, 7)] {
     var page = page_of(u8(byte))
     draft.write(u32(number), edit page)
@@ -68,4 +70,13 @@ test "a damaged journal is reported, and none of it is copied" {
   io.save("g/glossary.journal", bytes)
   expect recover() fails Damaged { .. }
   expect first_bytes() == [1, 2]
+}
+
+test "a journal from before versions were recorded is still finished" {
+  var draft = draft_edit()
+  draft.old_version = unknown_version
+  draft.commit(folder())
+
+  recover()
+  expect first_bytes() == [1, 7, 8]
 }

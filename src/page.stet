@@ -40,11 +40,17 @@ pub fn seal(edit page: [u8], number: PageNumber) {
   page.store_le32(checksum_at, crc.crc32c(0, page[..checksum_at]))
 }
 
+pub fn checksum_of(page: [u8]) -> u32 {
+  require page.size == page_size
+
+  page.load_le32(checksum_at)
+}
+
 // Returns the number that a page was sealed with, or none if it has changed since.
 pub fn sealed_number(page: [u8]) -> PageNumber? {
   require page.size == page_size
 
-  if page.load_le32(checksum_at) != crc.crc32c(0, page[..checksum_at]) { return none }
+  if checksum_of(page) != crc.crc32c(0, page[..checksum_at]) { return none }
   page.load_le32(number_at)
 }
 

@@ -6,7 +6,7 @@
 import io
 import system
 import ./journal { Journal }
-import ./page { Damaged, PageNumber, page_size, seal, sealed_number }
+import ./page { Damaged, PageNumber, checksum_of, page_size, seal, sealed_number }
 
 pub type CacheSize = Int where 1 <= it < 1 << 32  // in pages
 
@@ -31,7 +31,8 @@ pub type Pager {
   file: io.File,
   journal: Journal?,  // an editor's draft, or the committed journal that a reader found
   saved_page_count: u32,
-  frame_of: List<u32?>,  // for every page, the frame that holds it
+  saved_version: u32 = 0,  // the checksum that page 0 had when it was opened
+  frame_of: List<u32?>,    // for every page, the frame that holds it
   frames: List<Frame> = [],
   memory: List<u8> = [],  // the frames' bytes, end to end
   clock_hand: Size = 0,
@@ -84,9 +85,23 @@ fn Pager.new(
   take file: io.File,
 ) -> Pager {
   committed = journal.open(folder)
+  if committed is some(found) { found.check_belongs_to(file) }
   count = if committed is some(found) { found.page_count() } else { whole_pages_in(file) }
+  if count == 0 { fail Damaged { problem: "the page file is empty" } }
+
   frame_of = List<u32?>.filled(count, none)
-  Pager { folder, cache_pages, lock, file, journal: committed, saved_page_count: count, frame_of }
+  var pager = Pager {
+    folder,
+    cache_pages,
+    lock,
+    file,
+    journal: committed,
+    saved_page_count: count,
+    frame_of,
+  }
+
+  pager.saved_version = pager.read(0, checksum_of)
+  pager
 }
 
 fn whole_pages_in(file: io.File) -> u32 {
@@ -128,6 +143,11 @@ pub fn Pager.abandon(take self) {
 }
 
 pub fn Pager.page_count(self) -> Size { @frame_of.size }
+
+// Whether an edit has anything to commit.
+pub fn Pager.has_changes(self) -> Bool {
+  @journal is not none or @frames.any(frame => frame.is_dirty)
+}
 
 pub inline fn Pager.read<T: Owned>(edit self, number: PageNumber, look: fn([u8]) -> T) -> T {
   start = @frame_with(number) * page_size
@@ -198,7 +218,9 @@ fn Pager.advance_clock(edit self) { @clock_hand = (@clock_hand + 1) % @frames.si
 // Writes a frame's page to the draft, if it has changed.
 fn Pager.spill(edit self, frame: Int) {
   Frame { number: some(number), is_dirty: true, .. } = @frames[frame] else return
-  if @journal is none { @journal = journal.start_draft(@folder, @saved_page_count) }
+  if @journal is none {
+    @journal = journal.start_draft(@folder, @saved_page_count, @saved_version)
+  }
 
   edit draft = @journal else panic("the draft was just started")
   start = frame * page_size

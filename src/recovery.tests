@@ -228,3 +228,25 @@ test "versions that have the same header are told apart" {
   second = step_from(first, ["a", "ab"]).after
   expect_only_fits_its_own(step_from(second, ["b"]), [first, second])
 }
+
+test "a journal mends a page 0 that its checkpoint tore" {
+  arena.create("g")
+  step = step_from(current_version(), ["ab"])
+  io.save("g/glossary.pages", concat([step.after.pages[..512], step.before.pages[512..]]))
+  io.save("g/glossary.journal", step.journal)
+
+  expect saved_terms() == Set.of(["ab"])
+  expect try_edit([], 4) and current_version() == step.after
+}
+
+test "a backup that's copied over the page file during an edit isn't mixed with it" {
+  arena.create("g")
+  backup = io.read("g/glossary.pages")
+  expect try_edit(["ab"], 4)
+  expect arena.transact(location(), (edit nodes) => {
+    _ = edits.add(edit nodes, ["b"])
+    io.open_to_write("g/glossary.pages").write_at(0, backup)
+  }) fails Damaged { .. }
+
+  expect io.read("g/glossary.pages") == backup
+}
