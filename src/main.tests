@@ -61,6 +61,16 @@ test "one bad term refuses the whole edit" with scenarios {
   })
 }
 
+test "a second file of terms never takes the place of the first" with scenarios {
+  with_glossary(() => {
+    write_file("a", "he")
+    write_file("b", "she")
+    expect run_command("g {each("add", "remove")} --from a --from b")
+      == refused(2, "--from was given twice (see --help)")
+    expect run_command("g list") == prints("")
+  })
+}
+
 test "a scan gives each term's position, overlaps included" with scenarios {
   with_glossary(() => {
     expect run_command("g scan", input: "ushers") == prints("")
