@@ -180,7 +180,7 @@ fn run(options: Options) {
 }
 
 fn main() -> u8 {
-  options = cli.read<Options>("glossary") catch e { return cli.report(e) }
+  options = cli.read<Options>("glossary", reject_repeats: true) catch e { return cli.report(e) }
   run(options) catch e {
     return match e {
       BadInput(bad) => io.report(2, "glossary: {system.unquoted_line(bad.problem)}")
