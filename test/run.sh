@@ -41,5 +41,15 @@ expect_text out "terms 11"
 expect_text out "terms removed 11,"
 expect_exit 0 "$PROGRAM" terms check
 
+# A term on the command line has the bytes that were typed, as it does in a file.
+for command in add remove; do
+  expect_exit 2 "$PROGRAM" terms $command ok "$(printf 'caf\351')"
+  expect_text err "term 2 isn't UTF-8"
+done
+printf '\364\217\273\251\n' > expected  # U+10FEE9, which is also how the runtime escapes \351
+expect_exit 0 "$PROGRAM" terms add "$(cat expected)"
+expect_exit 0 "$PROGRAM" terms list
+diff expected out
+
 expect_exit 0 "$PROGRAM" --help
 expect_text out usage
