@@ -76,10 +76,22 @@ TermFile is cli.Cli { file as "--from FILE" }
 // The command line or its input is wrong, so nothing was done.
 data BadInput { problem: Text }
 
+// An argument arrives with any bytes that aren't UTF-8 escaped, so this undoes that.
+fn as_typed(named: [Term]) -> List<Term> {
+  var terms = List<Term>()
+  for index, argument in named {
+    text = system.raw_name_bytes(argument).into_text()
+      else fail BadInput { problem: "term {index + 1} isn't UTF-8" }
+    terms.push(Term(text))
+  }
+
+  terms
+}
+
 // Reads all the terms before the glossary is locked, so they can be piped from another command on
 // it.
 fn gather_terms(named: [Term], more: TermFile) -> List<Term> {
-  var terms = copy named
+  var terms = as_typed(named)
   file = more.file else {
     if terms.is_empty() {
       fail BadInput { problem: "name some terms, or a file with --from" }
