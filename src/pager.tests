@@ -1,3 +1,4 @@
+import file_details
 import system { FakeDisk }
 import tasks
 import ./page { blank_page, payload_size }
@@ -212,4 +213,17 @@ test "an edit that's waiting when its folder is replaced waits for the new one's
   )
 
   expect first_bytes() == [7, 7, 7, 7] and first_bytes("other") == [0]
+}
+
+test "the draft and the journal have the page file's permissions" {
+  create("g", [blank_page(), blank_page()])
+  mode = each(0o600, 0o660)
+  file_details.chmod("g/glossary.pages", mode)
+  var pager = open_to_edit(location(1))
+  for number in 0..2 { pager.write(u32(number), (edit page) => page[0] = 7) }
+  expect file_details.metadata("g/glossary.draft", follow: false)?.mode == mode
+
+  Disk.resize.answer_next(:failed(:full))
+  pager.commit()
+  expect file_details.metadata("g/glossary.journal", follow: false)?.mode == mode
 }
