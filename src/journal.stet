@@ -27,12 +27,13 @@ pub type Journal {
   old_version: u32,                 // and its version then
 }
 
+pub const pages_name = "glossary.pages"
 const draft_name = "glossary.draft"
 pub const journal_name = "glossary.journal"
 
-// Begins a draft. Any earlier one has to have been discarded.
+// Begins a draft, with the page file's permissions. Any earlier one has to have been discarded.
 pub fn start_draft(folder: io.Folder, old_page_count: u32, old_version: u32) -> Journal {
-  file = folder.create_new(draft_name, replacing: none)
+  file = folder.create_new(draft_name, replacing: pages_name)
   Journal { file, positions: Map(), old_page_count, old_version }
 }
 

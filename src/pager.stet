@@ -5,7 +5,7 @@
 // has left a journal, it reads through that, and the next edit finishes the checkpoint.
 import io
 import system
-import ./journal { Journal }
+import ./journal { Journal, pages_name }
 import ./page { Damaged, PageNumber, checksum_of, page_size, seal, sealed_number }
 
 pub type CacheSize = Int where 1 <= it < 1 << 32  // in pages
@@ -37,8 +37,6 @@ pub type Pager {
   memory: List<u8> = [],  // the frames' bytes, end to end
   clock_hand: Size = 0,
 }
-
-const pages_name = "glossary.pages"
 
 // Makes the folder if it's missing, and a page file in it that has these pages.
 pub fn create(path: Path, take pages: List<List<u8>>) {
