@@ -51,5 +51,13 @@ expect_exit 0 "$PROGRAM" terms add "$(cat expected)"
 expect_exit 0 "$PROGRAM" terms list
 diff expected out
 
+# Every command that prints exits with 1 if it can't. Not every system has /dev/full.
+if [ -w /dev/full ]; then
+  for command in "add lost" "remove lost" "scan expected" list check stats; do
+    expect_exit 1 sh -c '"$PROGRAM" terms $1 > /dev/full' sh "$command"
+    expect_text err "the disk is full"
+  done
+fi
+
 expect_exit 0 "$PROGRAM" --help
 expect_text out usage
