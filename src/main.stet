@@ -113,10 +113,13 @@ fn gather_terms(named: [Term], more: TermFile) -> List<Term> {
   terms
 }
 
+// Unlike Console.print, this fails if the line can't be written.
+fn print_line(line: Str) { io.with_stdout(print => print("{line}\n")) }
+
 fn add_terms(location: Location, terms: [Term]) {
   var tally = edits.Tally {}
   arena.transact(location, (edit nodes) => tally = edits.add(edit nodes, terms))
-  Console.print(
+  print_line(
     "terms added {tally.terms}, already there {terms.size - tally.terms}, nodes made {tally.nodes}, links redirected {tally.redirected}"
   )
 }
@@ -124,7 +127,7 @@ fn add_terms(location: Location, terms: [Term]) {
 fn remove_terms(location: Location, terms: [Term]) {
   var tally = edits.Tally {}
   arena.transact(location, (edit nodes) => tally = edits.remove(edit nodes, terms))
-  Console.print(
+  print_line(
     "terms removed {tally.terms}, not there {terms.size - tally.terms}, nodes freed {tally.nodes}, links redirected {tally.redirected}"
   )
 }
@@ -166,16 +169,16 @@ fn list_terms(location: Location) {
 fn check(location: Location) {
   var nodes = arena.open_to_read(location)
   audit.verify(edit nodes)
-  Console.print("ok")
+  print_line("ok")
 }
 
 fn print_stats(location: Location) {
   opened = arena.open_to_read(location)
   header = opened.header
-  Console.print("terms {header.term_count}")
-  Console.print("nodes {header.node_count}")
-  Console.print("free slots {header.slot_count - header.node_count}")
-  Console.print("pages {opened.page_count()}")
+  print_line("terms {header.term_count}")
+  print_line("nodes {header.node_count}")
+  print_line("free slots {header.slot_count - header.node_count}")
+  print_line("pages {opened.page_count()}")
 }
 
 fn run(options: Options) {
