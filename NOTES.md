@@ -8,6 +8,7 @@
   for people, and as a byte offset, for programs.
 - **How huge is huge?** The spec gives no size. The aim is a million terms, with memory bounded by
   a page cache and not by the glossary.
+- REVIEWS.md has six more choices for the owner, such as what to do with scripts in other encodings.
 
 ## Rules that must always hold
 1. A scan finds exactly the occurrences that a search for each term would, overlaps included.
@@ -17,11 +18,14 @@
    seen, survives a crash or a power cut.
 5. Commands that run at the same time act as if one ran after the other.
 6. A damaged page is reported, and is never used for an answer.
+7. A journal is only used with the version of the page file that it was written for.
 
 ## Other rules that a user would notice
 - A term is any non-empty UTF-8 text with no line break, so no occurrence spans two lines.
 - In a file of terms, blank lines are skipped, and CR LF and a byte-order mark at the file's start
-  are dropped. Spaces around a term are part of it. One bad line refuses the whole edit.
+  are dropped. Spaces around a term are part of it. One bad line refuses the whole edit, as does a
+  term on the command line that isn't UTF-8.
+- An option that's given twice is refused, so an edit takes one `--from`.
 - Adding a term that's there, or removing one that isn't, is counted in the summary and succeeds.
 - A scan lists occurrences in the order that they end, and the longest first where they end together.
   It succeeds whether or not it finds any.
@@ -31,10 +35,16 @@
 - A script that isn't valid UTF-8 is scanned as bytes, but one with a UTF-16 byte-order mark is
   refused, since it would seem to have no terms.
 - `list` is in the order of the terms' bytes.
-- Readers run side by side, and an edit runs alone. Each waits for its turn, so a scan whose input or
-  output is stalled holds up edits.
+- Readers run side by side, and an edit runs alone. An edit waits until there are no readers, so it's
+  held up by a scan whose input or output is stalled, or by scans that keep overlapping.
+- A command keeps to the folder that it locked, even if that's moved. One that's still waiting for the
+  lock goes on to the folder that has taken its place.
+- A journal that's beside another version of the page file, as after a backup is copied over it, stops
+  every command until the journal is removed. That isn't noticed if page 0 is damaged as well.
+- The journal gets the page file's permissions. The folder may be a symbolic link, but its files can't.
 - If an edit is committed but can't be copied to the page file, as on a full disk, it succeeds with a
   warning. Readers see it through the journal, and the next edit finishes the copy.
 - A scan or a list that meets a damaged page stops there and exits with 1, so what it printed is
-  incomplete. A page that's intact but out of date passes its checksum, and takes `check` to find.
+  incomplete. A page that's intact but out of date passes its checksum, and can make a scan
+  wrong. `check` only finds it if it disagrees with the other pages.
 - Freed slots are used again, but the page file never shrinks. It holds up to 2^32 - 1 nodes.

@@ -29,16 +29,25 @@ Build it with `stet build -o glossary`. Each command begins with the glossary's 
 
 The exit code is 0 for success, 2 for a wrong command line or unusable input, and 1 for a file that
 can't be read or written, or is damaged. An edit that fails or is killed has made all of its change
-or none, and it's safe to run again. To back up a glossary, copy its whole folder between edits.
+or none, and it's safe to run again.
+
+To back up a glossary, copy its whole folder between edits. To restore it, move the folder aside and
+move a copy of the backup into its place. Don't copy over the files of a glossary that's in use.
+
+To feed one command's output to an edit, use `--from -`. With `xargs`, the two can wait for each
+other for ever.
 
 ## Size and speed
 A million terms of one to three words take about 200 MB. On a small virtual machine, loading them
 took 10 to 30 s, a commit of 2,000 more took under a second, and a scan read about 1 MB a second.
 
 An edit's cost depends on how many nodes end with the part of the term that was already there. Most
-take milliseconds, but a term such as "e" affects so many that it takes seconds. `--cache-pages N`
-bounds the page cache, at 1 GiB by default. A bulk load that's many times the cache works, but is
-about ten times slower.
+take milliseconds, but a term such as "e" affects so many that it takes seconds. That adds up if many
+new terms begin unlike the old ones: 2,000 lowercase words took 26 s to add to a million capitalized
+terms, which is longer than loading them all afresh.
+
+`--cache-pages N` bounds the page cache, at 1 GiB by default. A bulk load that's many times the cache
+works, but is about ten times slower.
 
 ## What's proved, and what's only tested
 **Proved of edits and scans,** for every glossary, term and script, on the code that runs:

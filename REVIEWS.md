@@ -8,6 +8,7 @@ link or inside another, scripts from pipes and links, and a scan appended to its
 no fault in the links or the scans themselves.
 
 ### Bugs, worst first
+All six have since been fixed.
 1. **A journal is applied to any page file.** Back up `g`, remove "mana potion", and let a later edit
    leave its journal, as a kill or a full disk does. Then restore with `cp backup/* g/`. Commands
    should see one whole glossary or refuse, by rules 1 and 2. But a scan missed "mana potion" and
@@ -44,7 +45,8 @@ Each of these follows from a choice that README.md or NOTES.md names, and could 
   an index of the reverse links by letter, and so a new file format.
 - **A page that's intact but out of date gives wrong scans, and `check` can miss it.** After
   `add abc a`, `remove a` and `add ab`, I put back the first version of page 1. A scan of "ab" found
-  "a", and `check` said ok. A disk that drops a write, or a backup taken during an edit, can do this.
-  A cure needs a tree of checksums, and so a new file format.
+  "a", and `check` said ok. A disk that drops a write, a backup taken during an edit, or one that's
+  copied over the page file during a scan, can all mix versions so. A cure needs a tree of checksums,
+  and so a new file format.
 - **`list` doesn't always read back.** `add " "` makes a term that `--from` skips as a blank line, so
   `list | remove --from -` leaves it. Blank terms could be refused.
