@@ -51,48 +51,50 @@ works, but is about ten times slower.
 
 ## What's proved, and what's only tested
 **Proved of edits and scans,** for every glossary, term and script, on the code that runs:
-- A scan reports exactly the occurrences that a search for each term would, with the right text and
+- A scan finds exactly the occurrences that a search for each term would, with the right text and
   byte offset, each once and in order, however the script is cut into pieces.
 - After an add or a remove, every fallback link points to the longest valid ending. The reverse
   links and the links to shorter terms are right too.
 - An add or a remove changes just the terms that it names.
 - A remove frees a node if no remaining term needs it, and only then. A new node never takes the
   slot of one that's in use.
-- The search for links to redirect to a new node finds all that have to move, and no others.
 
 **Where those proofs stop**
 - They assume that a slot reads back as it was last written, through the cache, the journal and the
-  disk. That's only tested.
+  disk. That's only tested. If a page is put back as it was before an edit, scans can be wrong with
+  no warning, and `check` may not notice.
 - They assume that the glossary was sound to begin with. An empty one is proved sound, and each edit
   is proved to leave it so. That the next command opens just what was created or last saved is only
   tested, so the links are only tested after a *recovery*.
 - They're about edits and scans that finish. That none fails, panics or hangs on a sound glossary is
   only tested.
-- A scan's proof ends at the list of what it passes on to be printed. Reading the terms and the
-  script, lines and columns, and printing are only tested.
+- They're about bytes, so a term isn't found in a script that has another encoding. Reading the terms
+  and the script, counting lines and columns, and printing each occurrence are only tested.
 
 **Proved of the files**
 - A node's bytes read back as the same node, and no two nodes' slots overlap.
-- A commit syncs its draft, with no write after that, before the draft becomes the journal.
-- A checkpoint only changes the page file once it has opened a journal and synced its name. Each
-  write is of a page from the journal, to that page's own place. It only removes the journal once
-  every page in it has been written and the page file synced.
-- These are about the calls that are made. That the draft gets every changed page, and that those
-  calls are enough to survive a crash, is only tested.
+- An edit is written to a draft, which is synced to the disk before it becomes the journal.
+- The page file only changes while a journal is safely on the disk. Each write to it is of a page
+  from the journal, to that page's own place.
+- The journal is only removed once all its pages have been written and the page file is synced.
+- These are about the order of the steps. That the draft gets every changed page, and that the steps
+  are enough to survive a crash, is only tested.
 
-**Checked on every call:** a page's checksum and number as it's read from the disk. It's proved that
-no page is loaded into the cache without passing, but the checksum itself is only tested.
+**Checked on every call:** each page's checksum and number as it's read from the disk, and that a
+journal was written for this version of the page file. It's proved that no page enters the cache, and
+no journal is copied to the page file, without its check. The checks themselves are only tested.
 
 **Only tested**
 - Edits are all or nothing, and last, under simulated kills, power cuts and disk failures. That
   includes edits that spill or reuse slots, and faults during the recovery from earlier ones.
-- Commands that run at once act as if one ran after the other.
+- Commands that run at once act as if one ran after the other, even if their folder is replaced.
 - An edit reads and writes only a few pages unless many nodes end with a beginning of its term, and
   an edit that changes nothing writes nothing.
 - The counts that edits and `stats` print, `list`, and that freed slots are used again.
 - `check` reports any one wrong link in a sample glossary.
 - The whole program agrees with a slow model: on generated edits and scripts, including invalid
-  UTF-8, and on a million terms. So do the links of all 16,384 glossaries of up to three a's and b's.
+  UTF-8, and on a million terms. So do the links of all 16,384 glossaries whose terms have up to
+  three letters, each an a or a b.
 
 ## The code
 From the bottom up, in src/: `page` (checksums), `journal` (commit and recovery), `pager` (cache and
