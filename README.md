@@ -74,8 +74,8 @@ works, but is about ten times slower.
 **Proved of the files**
 - A node's bytes read back as the same node, and no two nodes' slots overlap.
 - An edit is written to a draft, which is synced to the disk before it becomes the journal.
-- The page file only changes while a journal is safely on the disk. Each write to it is of a page
-  from the journal, to that page's own place.
+- A journal is only copied to the page file once it's safely on the disk, and each of its pages goes
+  to that page's own place.
 - The journal is only removed once all its pages have been written and the page file is synced.
 - These are about the order of the steps. That the draft gets every changed page, and that the steps
   are enough to survive a crash, is only tested.
