@@ -19,6 +19,12 @@ fn refused(exit_code: u8, message: Str) -> CommandResult {
   CommandResult { exit_code, stderr: "glossary: {message}\n" }
 }
 
+// A scan that prints its occurrences, and then fails for the byte at this position.
+fn not_plain(stdout: Str, line: Int, offset: Int) -> CommandResult {
+  problem = "the script isn't plain UTF-8, so terms may have been missed"
+  CommandResult { ..refused(2, "line {line}, offset {offset}: {problem}"), stdout }
+}
+
 test "a glossary is created once, and begins empty" with scenarios {
   with_glossary(() => {
     expect run_command("g stats") == prints("terms 0\nnodes 1\nfree slots 0\npages 2\n")
@@ -89,12 +95,40 @@ test "a script's encoding" with scenarios {
   with_glossary(() => {
     expect run_command("g add he").exit_code == 0
     expect run_command("g scan", input: "\u{feff}he") == prints("1:1\t3\the\n")
-    expect run_command("g scan", input: ['a', 0xff, 0, 'h', 'e']) == prints("1:4\t3\the\n")
+    expect run_command("g scan", input: ['a', 0xff, 0, 'h', 'e']) == not_plain("1:4\t3\the\n", 1, 1)
     expect run_command("g scan", input: [0xff, 0xfe, 'h', 0, 'e', 0])
       == refused(2, "the script is in UTF-16, so convert it to UTF-8")
 
     expect run_command("g add \u{feff}h").exit_code == 0
     expect run_command("g scan", input: "\u{feff}he") == prints("1:1\t0\t\u{feff}h\n1:1\t3\the\n")
+  })
+}
+
+test "a script in another encoding fails the scan, which still prints what it finds"
+    with scenarios {
+  with_glossary(() => {
+    expect run_command("g add Ash café 魔法 Elixir Potion").exit_code == 0
+
+    windows_1252 = concat(["Ash\ncaf", [0xe9], " Ash\n"])
+    expect run_command("g scan", input: windows_1252)
+      == not_plain("1:1\t0\tAsh\n2:6\t9\tAsh\n", 2, 7)
+
+    shift_jis: List<u8> = [0x96, 0x82, 0x96, 0x40]
+    expect run_command("g scan", input: shift_jis) == not_plain("", 1, 0)
+
+    utf16: List<u8> = [0x54, 0x9b, 0xd5, 0x6c]
+    expect run_command("g scan", input: utf16) == not_plain("", 1, 1)
+
+    cut_off = concat(["Ash\n", "魔".bytes[..2]])
+    expect run_command("g scan", input: cut_off) == not_plain("1:1\t0\tAsh\n", 2, 4)
+
+    expect run_command("g scan", input: "Elixir\né\u{0} Potion\n\u{0}")
+      == not_plain("1:1\t0\tElixir\n2:4\t11\tPotion\n", 2, 9)
+    expect run_command("g scan", input: "\u{feff}Ether, Elixir, Potion \u{fffd}😀\n")
+      == prints("1:8\t10\tElixir\n1:16\t18\tPotion\n")
+
+    expect run_command("other scan", input: shift_jis)
+      == refused(1, "there's no glossary in that folder, so create one first")
   })
 }
 
