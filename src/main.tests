@@ -1,7 +1,7 @@
 // These tests run the real main on a simulated machine.
 import server/scenarios {
   CommandResult, check_all_or_nothing, check_concurrent, power_loss, read_file_bytes, run_command,
-  write_file,
+  start_command, wait, write_file,
 }
 import ./model { WideWord }
 
@@ -166,6 +166,16 @@ fn script_from(pieces: [Piece], known: [Text]) -> List<u8> {
   })
 }
 
+fn expected_scan(terms: Set<Text>, script: [u8]) -> CommandResult {
+  if script.starts_with([0xff, 0xfe]) or script.starts_with([0xfe, 0xff]) {
+    return refused(2, "the script is in UTF-16, so convert it to UTF-8")
+  }
+
+  found = model.search(terms, script)
+  (line, offset) = model.first_flaw(script) else return prints(found)
+  not_plain(found, line, offset)
+}
+
 test "after any edits, a scan of any bytes prints what a search for each term would" (
   first: WideWord,
   changes: Changes,
@@ -191,13 +201,60 @@ test "after any edits, a scan of any bytes prints what a search for each term wo
 
       start = if has_byte_order_mark { "\u{feff}" } else { "" }
       script = concat([start, script_from(pieces, known), known.join("")])
-      is_utf16 = script.starts_with([0xff, 0xfe]) or script.starts_with([0xfe, 0xff])
-      expect run_command("g scan", input: script)
-        == if is_utf16 {
-          refused(2, "the script is in UTF-16, so convert it to UTF-8")
-        } else {
-          prints(model.search(terms, script))
-        }
+      expect run_command("g scan", input: script) == expected_scan(terms, script)
+    }
+  })
+}
+
+// The program gets each piece in a read of its own.
+fn scan_in_pieces(script: [u8], piece_size: Int) -> CommandResult {
+  scan = start_command("g scan")
+  for piece in script.chunks(piece_size) {
+    scan.type_bytes(piece)
+    wait(1s)
+  }
+
+  scan.close_input()
+  exit_code = scan.wait_for_exit(1m) else panic("its input has ended")
+  CommandResult { exit_code, stdout: scan.stdout(), stderr: scan.stderr() }
+}
+
+// Each is wrong in its own way, at least until more bytes follow.
+const flaws: List<List<u8>> = [
+  [0],
+  [0x80],                    // it could only continue a character
+  [0xc3],                    // cut off
+  [0xe9, 0xad],              // cut off
+  [0xf0, 0x9f, 0x90],        // cut off
+  [0xc0, 0x80],              // longer than it need be
+  [0xf0, 0x8f, 0xbf, 0xbf],  // longer than it need be
+  [0xed, 0xa0, 0x80],        // a surrogate
+  [0xf4, 0x90, 0x80, 0x80],  // above U+10FFFF
+  [0xfe, 0xff],
+]
+
+type Fragment = word(WideWord) | character(Char) | lf | flaw(pick: u8) | byte(u8)
+type PieceSize = Int where 1 <= it <= 9
+
+test "a scan succeeds just when its script is plain UTF-8, however that arrives" (
+  opening: List<WideWord>,
+  fragments: List<Fragment>,
+  piece_size: PieceSize,
+) with scenarios {
+  set_time_limit(120s)
+  plain = opening.map(word => word.text()).join("\n")
+  rest = fragments.flat_map(fragment => match fragment {
+    :word(word) => concat([word.text()])
+    :character(character) => concat(["{character}"])
+    :lf => concat(["\n"])
+    :flaw(pick) => flaws[pick % flaws.size]
+    :byte(byte) => [byte]
+  })
+
+  with_glossary(() => {
+    expect run_command("g add a é魔 🐉").exit_code == 0
+    for script in [concat([plain]), concat([plain, rest])] {
+      expect scan_in_pieces(script, piece_size) == expected_scan(Set.of(["a", "é魔", "🐉"]), script)
     }
   })
 }

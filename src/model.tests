@@ -99,3 +99,19 @@ fn columns_in(line: [u8]) -> Int {
 
   columns
 }
+
+// The line and offset of the first byte that's a NUL, or is no part of a valid character.
+pub fn first_flaw(script: [u8]) -> (Int, Int)? {
+  var in_characters = Set<Int>()
+  for start in 0..script.size {
+    if script.decode_char(start) is some((_, size)) {
+      for at in start..start + size { in_characters.add(at) }
+    }
+  }
+
+  for at, byte in script {
+    if byte == 0 or not in_characters.has(at) { return (script[..at].split('\n').count(), at) }
+  }
+
+  none
+}
