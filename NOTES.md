@@ -19,6 +19,8 @@
 5. Commands that run at the same time act as if one ran after the other.
 6. A damaged page is reported, and is never used for an answer.
 7. A journal is only used with the version of the page file that it was written for.
+8. A scan that nothing else stops exits with 0 just when its script is valid UTF-8 with no NUL, however
+   the script arrives in pieces. It prints the same occurrences whatever its exit code.
 
 ## Other rules that a user would notice
 - A term is any non-empty UTF-8 text with no line break, so no occurrence spans two lines.
@@ -32,8 +34,9 @@
 - Lines and columns count from 1, and offsets from 0. Only LF ends a line. A column counts code
   points, apart from a byte-order mark at the script's start. A term that begins with that mark is
   in column 1. A byte that isn't valid UTF-8 has a column, unless it's from 0x80 to 0xBF.
-- A script that isn't valid UTF-8 is scanned as bytes, but one with a UTF-16 byte-order mark is
-  refused, since it would seem to have no terms.
+- A script with a UTF-16 byte-order mark is refused at once, with nothing printed. Any other is scanned
+  as bytes to its end. A character that's cut off by that end isn't valid. If such a scan also meets a
+  failure that exits with 1, only that is reported.
 - `list` is in the order of the terms' bytes.
 - Readers run side by side, and an edit runs alone. An edit waits until there are no readers, so it's
   held up by a scan whose input or output is stalled, or by scans that keep overlapping.

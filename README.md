@@ -31,6 +31,14 @@ The exit code is 0 for success, 2 for a wrong command line or unusable input, an
 can't be read or written, or is damaged. An edit that fails or is killed has made all of its change
 or none, and it's safe to run again.
 
+A script has to be plain UTF-8, which is valid UTF-8 with no NUL byte. If it isn't, the scan still
+prints all that it finds. It then exits with 2, and says where the first NUL or invalid byte is:
+
+    glossary: line 2, offset 7: the script isn't plain UTF-8, so terms may have been missed
+
+A script in another encoding passes if its bytes happen to be plain UTF-8, and its terms may then be
+missed in silence.
+
 To back up a glossary, copy its whole folder between edits. To restore it, move the folder aside and
 move a copy of the backup into its place. Don't copy over the files of a glossary that's in use.
 
@@ -99,8 +107,8 @@ no journal is copied to the page file, without its check. The checks themselves 
 ## The code
 From the bottom up, in src/: `page` (checksums), `journal` (commit and recovery), `pager` (cache and
 locks), `node` and `arena` (slots and the free list), `tree` (children), `walks` (reverse links),
-`links` (fallback repair), then `edits`, `scan` and `audit`, and `main`. NOTES.md has the rules and
-the open questions.
+`links` (fallback repair), then `edits`, `scan` and `audit`, `encoding` (is a script plain UTF-8?),
+and `main`. NOTES.md has the rules and the open questions.
 
 For the proofs, start with `proved` and the claims on `edits.add` and `edits.remove`. They use the
 words of `rules`, about the copy of the nodes in `mirror`, and the lemmas are in src/proofs/. None of

@@ -5,6 +5,7 @@ import system
 import ./arena
 import ./audit
 import ./edits { Term }
+import ./encoding
 import ./journal
 import ./pager { CacheSize, Location }
 import ./scan { Scanner }
@@ -73,7 +74,7 @@ Options is cli.Cli {
 
 TermFile is cli.Cli { file as "--from FILE" }
 
-// The command line or its input is wrong, so nothing was done.
+// The command line or its input is wrong, so nothing was changed.
 data BadInput { problem: Text }
 
 // An argument arrives with any bytes that aren't UTF-8 escaped, so this undoes that.
@@ -144,9 +145,10 @@ fn scan_script(location: Location, script: Path?) {
 
   var nodes = arena.open_to_read(location)
   var scanner = Scanner.new(edit nodes, has_byte_order_mark: start.starts_with("\u{feff}"))
-  var row = List<u8>()
+  var checker = encoding.Checker.new(), row = List<u8>()
   io.with_stdout(
     print => while input.next() is some(piece) {
+      checker.feed(piece)
       scanner.feed(edit nodes, piece, hit => {
         row.clear()
         row.extend("{hit.line}:{hit.column}\t{hit.offset}\t")
@@ -156,6 +158,13 @@ fn scan_script(location: Location, script: Path?) {
       })
     }
   )
+
+  // This comes last, so that every occurrence is printed and any other failure is the one reported.
+  if checker.first_flaw() is some(flaw) {
+    fail BadInput {
+      problem: "line {flaw.line}, offset {flaw.offset}: the script isn't plain UTF-8, so terms may have been missed",
+    }
+  }
 }
 
 fn list_terms(location: Location) {

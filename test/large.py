@@ -62,6 +62,14 @@ run("create")
 run("add", "--from", "terms")
 assert run("scan", "script") == search(terms, script)
 
+# A flaw is placed rightly after many reads, and the scan goes on past it.
+with open("script", "rb") as file:
+    plain = file.read()
+flawed = subprocess.run([PROGRAM, "g", "scan"], input=plain + b"\0\n" + plain, capture_output=True)
+assert flawed.returncode == 2
+assert flawed.stderr.decode().startswith(f"glossary: line {len(script) + 1}, offset {len(plain)}: ")
+assert flawed.stdout.decode() == search(terms, script + ["\0"] + script)
+
 # A term that few nodes end with costs a tiny share of the pages. Only Linux keeps these counts.
 if os.path.exists("/proc/self/io"):
     assert os.path.getsize("g/glossary.pages") > 30_000 * 4096

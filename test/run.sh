@@ -51,9 +51,15 @@ expect_exit 0 "$PROGRAM" terms add "$(cat expected)"
 expect_exit 0 "$PROGRAM" terms list
 diff expected out
 
+# A script that isn't plain UTF-8 fails the scan, once its occurrences are printed.
+{ cat expected; printf 'caf\351\n'; cat expected; } > flawed
+expect_exit 2 "$PROGRAM" terms scan flawed
+expect_text err "line 2, offset 8: the script isn't plain UTF-8"
+expect_text out "3:1"
+
 # Every command that prints exits with 1 if it can't. Not every system has /dev/full.
 if [ -w /dev/full ]; then
-  for command in "add lost" "remove lost" "scan expected" list check stats; do
+  for command in "add lost" "remove lost" "scan expected" "scan flawed" list check stats; do
     expect_exit 1 sh -c '"$PROGRAM" terms $1 > /dev/full' sh "$command"
     expect_text err "the disk is full"
   done
