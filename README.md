@@ -76,8 +76,14 @@ works, but is about ten times slower.
   tested, so the links are only tested after a *recovery*.
 - They're about edits and scans that finish. That none fails, panics or hangs on a sound glossary is
   only tested.
-- They're about bytes, so a term isn't found in a script that has another encoding. Reading the terms
-  and the script, counting lines and columns, and printing each occurrence are only tested.
+- They're about bytes, so a term isn't found where a script spells it with other bytes. Reading the
+  terms and the script, counting lines and columns, and printing each occurrence are only tested.
+
+**Proved of a script's encoding**
+- The check finds no flaw just when the bytes that it's given are valid UTF-8 with no NUL, however
+  they're cut into pieces. Otherwise it gives the line and the offset of the first flaw.
+- That it's given the whole script, and that its answer becomes the message and the exit code, is
+  only tested.
 
 **Proved of the files**
 - A node's bytes read back as the same node, and no two nodes' slots overlap.
