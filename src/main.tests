@@ -53,6 +53,18 @@ test "terms come from the command line, a file or standard input" with scenarios
   })
 }
 
+test "joined files of terms hide no term behind a byte-order mark" with scenarios {
+  with_glossary(() => {
+    write_file("joined.txt", "\u{feff}Elixir\r\n\u{feff}\u{feff}Potion\r\n\u{feff}\r\n")
+    expect run_command("g add --from joined.txt")
+      == prints("terms added 2, already there 0, nodes made 12, links redirected 0\n")
+    expect run_command("g scan", input: "Elixir, Potion")
+      == prints("1:1\t0\tElixir\n1:9\t8\tPotion\n")
+    expect run_command("g remove ' ' --from -", input: "\u{feff}Elixir\n\u{feff}Potion\n")
+      == prints("terms removed 2, not there 1, nodes freed 12, links redirected 0\n")
+  })
+}
+
 test "one bad term refuses the whole edit" with scenarios {
   with_glossary(() => {
     expect run_command("g add") == refused(2, "name some terms, or a file with --from")
