@@ -3,7 +3,7 @@ import server/scenarios {
   CommandResult, check_all_or_nothing, check_concurrent, power_loss, read_file_bytes, run_command,
   start_command, wait, write_file,
 }
-import ./model { WideWord }
+import ./model { WideWord, Word }
 
 // Runs a test's commands on a machine that has an empty glossary in the folder g.
 fn with_glossary(scene: fn()) {
@@ -62,6 +62,28 @@ test "joined files of terms hide no term behind a byte-order mark" with scenario
       == prints("1:1\t0\tElixir\n1:9\t8\tPotion\n")
     expect run_command("g remove ' ' --from -", input: "\u{feff}Elixir\n\u{feff}Potion\n")
       == prints("terms removed 2, not there 1, nodes freed 12, links redirected 0\n")
+  })
+}
+
+// A line as an editor may save it. One with no word is blank.
+type Few = Int where 0 <= it <= 3
+data SavedLine { marks: Few, spaces: Few, word: Word?, has_cr: Bool }
+
+test "a file names the terms that a person sees in it, however its lines were saved" (
+  lines: List<SavedLine>,
+) with scenarios {
+  var file = "", terms = Set<Text>()
+  for line in lines {
+    seen = " ".repeat(line.spaces) + (line.word?.text() else "")
+    file.add("\u{feff}".repeat(line.marks) + seen + if line.has_cr { "\r\n" } else { "\n" })
+    if line.word is not none { terms.add(seen) }
+  }
+
+  with_glossary(() => {
+    expect run_command("g add --from -", input: file).exit_code == 0
+    expect run_command("g list") == prints(terms.keys().sorted().map(term => "{term}\n").join(""))
+    expect run_command("g remove --from -", input: file).exit_code == 0
+    expect run_command("g list") == prints("")
   })
 }
 
