@@ -24,9 +24,10 @@
 
 ## Other rules that a user would notice
 - A term is any non-empty UTF-8 text with no line break, so no occurrence spans two lines.
-- In a file of terms, blank lines are skipped, and CR LF and a byte-order mark at the file's start
-  are dropped. Spaces around a term are part of it. One bad line refuses the whole edit, as does a
-  term on the command line that isn't UTF-8.
+- In a file of terms, CR LF and all the byte-order marks at a line's start are dropped. A line that's
+  then blank is skipped. Blank means only Unicode white space, U+200B to U+200D, U+2060 and U+FEFF.
+  Spaces around a term are part of it. One bad line refuses the whole edit, as does a term on the
+  command line that isn't UTF-8.
 - An option that's given twice is refused, so an edit takes one `--from`.
 - Adding a term that's there, or removing one that isn't, is counted in the summary and succeeds.
 - A scan lists occurrences in the order that they end, and the longest first where they end together.

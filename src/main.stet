@@ -9,6 +9,7 @@ import ./encoding
 import ./journal
 import ./pager { CacheSize, Location }
 import ./scan { Scanner }
+import ./term_text
 import ./tree
 
 // Nothing writes to a file in place but the journal, whose claims say in what order it does.
@@ -104,8 +105,8 @@ fn gather_terms(named: [Term], more: TermFile) -> List<Term> {
   var line_number = 0
   io.reader_or_stdin(file.path()).each_line(line => {
     line_number += 1
-    text = line.utf8() else fail BadInput { problem: "line {line_number} isn't UTF-8" }
-    if not text.is_blank() {
+    whole = line.utf8() else fail BadInput { problem: "line {line_number} isn't UTF-8" }
+    if term_text.in_line(whole) is some(text) {
       terms.push(Term.of(text)
         else fail BadInput { problem: "line {line_number} has a carriage return inside it" })
     }
