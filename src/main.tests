@@ -101,6 +101,22 @@ test "one bad term refuses the whole edit" with scenarios {
   })
 }
 
+test "add refuses a term that nobody meant, and names the first" with scenarios {
+  with_glossary(() => {
+    expect run_command("g add Ether ' '") == refused(2, "term 2 is blank")
+    expect run_command("g add Ether \u{3000}\u{200b}") == refused(2, "term 2 is blank")
+    expect run_command("g add \u{feff}Ether") == refused(2, "term 1 has a byte-order mark")
+    expect run_command("g add --from -", input: "Ether\n\nMana\u{feff}Ash\n")
+      == refused(2, "line 3 has a byte-order mark")
+    expect run_command("g add --from -", input: "A\u{0}s\u{0}h\u{0}\n\u{0}")
+      == refused(2, "line 1 has a NUL byte")
+
+    expect run_command("g add Ether ''") == refused(2, "term 2 can't be empty or have a line break")
+    expect run_command("g add ' ' '' --from -", input: "\u{0}") == refused(2, "term 1 is blank")
+    expect run_command("g list") == prints("")
+  })
+}
+
 test "a second file of terms never takes the place of the first" with scenarios {
   with_glossary(() => {
     write_file("a", "he")
