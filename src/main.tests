@@ -3,7 +3,8 @@ import server/scenarios {
   CommandResult, check_all_or_nothing, check_concurrent, power_loss, read_file_bytes, run_command,
   start_command, wait, write_file,
 }
-import ./model { WideWord, Word }
+import shlex
+import ./model { OddWord, WideWord, Word }
 
 // Runs a test's commands on a machine that has an empty glossary in the folder g.
 fn with_glossary(scene: fn()) {
@@ -114,6 +115,43 @@ test "add refuses a term that nobody meant, and names the first" with scenarios 
     expect run_command("g add Ether ''") == refused(2, "term 2 can't be empty or have a line break")
     expect run_command("g add ' ' '' --from -", input: "\u{0}") == refused(2, "term 1 is blank")
     expect run_command("g list") == prints("")
+  })
+}
+
+// The outcome is of adding "ok" and the word, if there is one. A refusal calls the word by `name`.
+fn expect_add(outcome: CommandResult, word: OddWord?, name: Str) {
+  if word is some(given) and not given.can_be_added() {
+    expect outcome.exit_code == 2 and outcome.stderr.starts_with("glossary: {name} ")
+    expect run_command("g list") == prints("")
+    return
+  }
+
+  expect outcome.exit_code == 0
+  added = word.map(given => "{given.text()}\n") else ""
+  listed = run_command("g list")
+  expect listed == prints(["ok\n", added].sorted().join(""))
+
+  // The list names just those terms, whichever of its lines comes first.
+  lines = listed.stdout.lines()
+  for file in [listed.stdout, lines.reversed().join("\n")] {
+    expect run_command("g add --from -", input: file).stdout
+      .starts_with("terms added 0, already there {lines.size},")
+  }
+
+  expect run_command("g remove --from -", input: listed.stdout).exit_code == 0
+  expect run_command("g list") == prints("")
+}
+
+test "add takes just the terms that it should, and each reads back from the list" (word: OddWord)
+    with scenarios {
+  with_glossary(() => {
+    // No command line can hold a NUL.
+    if not word.letters.has(:nul) {
+      expect_add(run_command("g add ok {shlex.quote(word.text())}"), word, "term 2")
+    }
+
+    in_line = if word.as_line().is_blank() { none } else { some(word.as_line()) }
+    expect_add(run_command("g add --from -", input: "ok\n{word.text()}\n"), in_line, "line 2")
   })
 }
 

@@ -58,6 +58,39 @@ pub data WideWord { first: WideLetter, rest: List<WideLetter> } where rest.size 
 
 pub fn WideWord.text(self) -> Text { @first.text + @rest.map(letter => letter.text).join("") }
 
+// Characters that a term may or may not have, or may not be made of alone.
+pub table OddLetter | text: Str  | is_blank: Bool | is_refused: Bool {
+  a                 | "a"        | false          | false
+  magic             | "魔"       | false          | false
+  delete            | "\u{7f}"   | false          | false
+  space             | " "        | true           | false
+  tab               | "\t"       | true           | false
+  wide_space        | "\u{3000}" | true           | false
+  zero_width_space  | "\u{200b}" | true           | false
+  line_separator    | "\u{2028}" | true           | false
+  carriage_return   | "\r"       | true           | true
+  byte_order_mark   | "\u{feff}" | true           | true
+  nul               | "\u{0}"    | false          | true
+}
+
+pub data OddWord { letters: List<OddLetter> } where letters.size <= 4
+
+pub fn OddWord.text(self) -> Text { @letters.map(letter => letter.text).join("") }
+
+pub fn OddWord.is_blank(self) -> Bool { @letters.all(letter => letter.is_blank) }
+
+pub fn OddWord.can_be_added(self) -> Bool {
+  not @is_blank() and not @letters.any(letter => letter.is_refused)
+}
+
+// What's left of a line's word, without its leading marks and the CR of a CR LF.
+pub fn OddWord.as_line(self) -> OddWord {
+  var letters = copy @letters
+  while letters.first() == :byte_order_mark { letters.remove(0) }
+  if letters.last() == :carriage_return { _ = letters.pop() }
+  OddWord { letters }
+}
+
 pub type ScriptPart = letter(Letter) | word(Word) | line_break
 
 pub fn script_of(parts: [ScriptPart]) -> Text {
