@@ -21,13 +21,15 @@
 7. A journal is only used with the version of the page file that it was written for.
 8. A scan that nothing else stops exits with 0 just when its script is valid UTF-8 with no NUL, however
    the script arrives in pieces. It prints the same occurrences whatever its exit code.
+9. Any term that `add` accepts is printed by `list` as a line that `--from` reads back as that same
+   term, wherever the line is in the file.
 
 ## Other rules that a user would notice
-- A term is any non-empty UTF-8 text with no line break, so no occurrence spans two lines.
+- A term is non-empty UTF-8 text with no line break, so no occurrence spans two lines.
 - In a file of terms, CR LF and all the byte-order marks at a line's start are dropped. A line that's
   then blank is skipped. Blank means only Unicode white space, U+200B to U+200D, U+2060 and U+FEFF.
-  Spaces around a term are part of it. One bad line refuses the whole edit, as does a term on the
-  command line that isn't UTF-8.
+  Spaces around a term are part of it.
+- One bad term refuses the whole edit. The first is named, and the command line comes before the file.
 - An option that's given twice is refused, so an edit takes one `--from`.
 - Adding a term that's there, or removing one that isn't, is counted in the summary and succeeds.
 - A scan lists occurrences in the order that they end, and the longest first where they end together.

@@ -31,6 +31,11 @@ The exit code is 0 for success, 2 for a wrong command line or unusable input, an
 can't be read or written, or is damaged. An edit that fails or is killed has made all of its change
 or none, and it's safe to run again.
 
+`add` refuses a term that's blank, or has a NUL or a byte-order mark in it. In a file, marks at the
+start of a line are dropped first, and blank lines are skipped. An older glossary may have such terms,
+and scans still find them. To remove one that's blank or begins with a mark, name it on the command
+line, where `remove` takes it as typed. One with a NUL has to be in a file.
+
 A script has to be plain UTF-8, which is valid UTF-8 with no NUL byte. If it isn't, the scan still
 prints all that it finds. It then exits with 2, and says where the first NUL or invalid byte is:
 

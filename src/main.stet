@@ -57,7 +57,7 @@ data Options {
 
 type Command =
   | create                               // make an empty glossary
-  | add(terms: List<Term>, TermFile)     // add terms, in one commit
+  | add(terms: List<Text>, TermFile)     // add terms, in one commit
   | remove(terms: List<Term>, TermFile)  // remove terms, in one commit
   | scan(script: cli.FileOrDash?)        // print each term in a script, or in standard input
   | list                                 // print every term
@@ -79,12 +79,18 @@ TermFile is cli.Cli { file as "--from FILE" }
 data BadInput { problem: Text }
 
 // An argument arrives with any bytes that aren't UTF-8 escaped, so this undoes that.
-fn as_typed(named: [Term]) -> List<Term> {
+fn as_typed(named: [Text], reason_to_refuse: fn(Str) -> Str?) -> List<Term> {
   var terms = List<Term>()
   for index, argument in named {
     text = system.raw_name_bytes(argument).into_text()
       else fail BadInput { problem: "term {index + 1} isn't UTF-8" }
-    terms.push(Term(text))
+    term = Term.of(text)
+      else fail BadInput { problem: "term {index + 1} can't be empty or have a line break" }
+    if reason_to_refuse(term) is some(reason) {
+      fail BadInput { problem: "term {index + 1} {reason}" }
+    }
+
+    terms.push(term)
   }
 
   terms
@@ -92,8 +98,8 @@ fn as_typed(named: [Term]) -> List<Term> {
 
 // Reads all the terms before the glossary is locked, so they can be piped from another command on
 // it.
-fn gather_terms(named: [Term], more: TermFile) -> List<Term> {
-  var terms = as_typed(named)
+fn gather_terms(named: [Text], more: TermFile, reason_to_refuse: fn(Str) -> Str?) -> List<Term> {
+  var terms = as_typed(named, reason_to_refuse)
   file = more.file else {
     if terms.is_empty() {
       fail BadInput { problem: "name some terms, or a file with --from" }
@@ -106,10 +112,14 @@ fn gather_terms(named: [Term], more: TermFile) -> List<Term> {
   io.reader_or_stdin(file.path()).each_line(line => {
     line_number += 1
     whole = line.utf8() else fail BadInput { problem: "line {line_number} isn't UTF-8" }
-    if term_text.in_line(whole) is some(text) {
-      terms.push(Term.of(text)
-        else fail BadInput { problem: "line {line_number} has a carriage return inside it" })
+    text = term_text.in_line(whole) else return
+    term = Term.of(text)
+      else fail BadInput { problem: "line {line_number} has a carriage return inside it" }
+    if reason_to_refuse(term) is some(reason) {
+      fail BadInput { problem: "line {line_number} {reason}" }
     }
+
+    terms.push(term)
   })
 
   terms
@@ -195,8 +205,8 @@ fn run(options: Options) {
   location = Location { folder: options.folder.path(), cache_pages: options.cache_pages }
   match options.command {
     :create => arena.create(location.folder)
-    :add(terms, more) => add_terms(location, gather_terms(terms, more))
-    :remove(terms, more) => remove_terms(location, gather_terms(terms, more))
+    :add(terms, more) => add_terms(location, gather_terms(terms, more, term_text.reason_not_to_add))
+    :remove(terms, more) => remove_terms(location, gather_terms(terms, more, _ => none))
     :scan(script) => scan_script(location, script?.path())
     :list => list_terms(location)
     :check => check(location)

@@ -8,10 +8,21 @@ import ./model { OddWord, WideWord, Word }
 
 // Runs a test's commands on a machine that has an empty glossary in the folder g.
 fn with_glossary(scene: fn()) {
-  scenarios.run(main, autostart: false, () => {
+  scenarios.run(main, autostart: false, other_programs: _ => older_add(), () => {
     expect run_command("g create") == CommandResult {}
     scene()
   })
+}
+
+// A program that adds its input to g as one term, even one that `add` no longer takes.
+fn older_add() -> u8 {
+  term = Term((io.read_stdin() catch _ { return 1 }).utf8_lossy())
+  add_terms(Location { folder: "g", cache_pages: 16 }, [term]) catch _ { return 1 }
+  0
+}
+
+fn add_as_before(term: Str) {
+  expect run_command("", input: term, program: "older").exit_code == 0
 }
 
 fn prints(stdout: Str) -> CommandResult { CommandResult { stdout } }
@@ -155,6 +166,25 @@ test "add takes just the terms that it should, and each reads back from the list
   })
 }
 
+test "an older glossary's odd terms are still found, and can be removed" with scenarios {
+  with_glossary(() => {
+    for term in [" ", "\u{feff}Potion", "Mana\u{feff}Ash", "A\u{0}", "Potion"] {
+      add_as_before(term)
+    }
+
+    expect run_command("g check") == prints("ok\n")
+    expect run_command("g scan", input: "Mana\u{feff}Ash \u{feff}Potion")
+      == prints("1:1\t0\tMana\u{feff}Ash\n1:9\t10\t \n1:10\t11\t\u{feff}Potion\n1:11\t14\tPotion\n")
+    expect run_command("g scan", input: "A\u{0}") == not_plain("1:1\t0\tA\u{0}\n", 1, 1)
+
+    expect run_command(
+      "g remove ' ' \u{feff}Potion --from -",
+      input: "Mana\u{feff}Ash\nA\u{0}\n",
+    ).stdout.starts_with("terms removed 4, not there 0")
+    expect run_command("g list") == prints("Potion\n")
+  })
+}
+
 test "a second file of terms never takes the place of the first" with scenarios {
   with_glossary(() => {
     write_file("a", "he")
@@ -187,7 +217,7 @@ test "a script's encoding" with scenarios {
     expect run_command("g scan", input: [0xff, 0xfe, 'h', 0, 'e', 0])
       == refused(2, "the script is in UTF-16, so convert it to UTF-8")
 
-    expect run_command("g add \u{feff}h").exit_code == 0
+    add_as_before("\u{feff}h")
     expect run_command("g scan", input: "\u{feff}he") == prints("1:1\t0\t\u{feff}h\n1:1\t3\the\n")
   })
 }
@@ -276,7 +306,12 @@ test "after any edits, a scan of any bytes prints what a search for each term wo
     for change in [Change.add(first)] + changes {
       match change {
         :add(word) => {
-          expect run_command("g add {word.text()}").exit_code == 0
+          if word.text().contains("\u{feff}") {
+            add_as_before(word.text())
+          } else {
+            expect run_command("g add {word.text()}").exit_code == 0
+          }
+
           known.push(word.text())
           terms.add(word.text())
         }

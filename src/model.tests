@@ -45,7 +45,7 @@ pub fn links_moved_by(term: Str, terms: Set<Text>) -> Int {
   moved
 }
 
-// A byte-order mark has three bytes like "魔", and may also be in a term.
+// A byte-order mark has three bytes like "魔", and may be in a term of an older glossary.
 pub table WideLetter | text: Str {
   a                  | "a"
   e_acute            | "é"
