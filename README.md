@@ -90,6 +90,9 @@ works, but is about ten times slower.
 - That it's given the whole script, and that its answer becomes the message and the exit code, is
   only tested.
 
+**Proved of terms:** a term that passes `add`'s check is neither skipped nor changed as a line of a
+file. Which terms pass, that `add` checks each one, and printing and splitting the lines are only tested.
+
 **Proved of the files**
 - A node's bytes read back as the same node, and no two nodes' slots overlap.
 - An edit is written to a draft, which is synced to the disk before it becomes the journal.
@@ -118,8 +121,8 @@ no journal is copied to the page file, without its check. The checks themselves 
 ## The code
 From the bottom up, in src/: `page` (checksums), `journal` (commit and recovery), `pager` (cache and
 locks), `node` and `arena` (slots and the free list), `tree` (children), `walks` (reverse links),
-`links` (fallback repair), then `edits`, `scan` and `audit`, `encoding` (is a script plain UTF-8?),
-and `main`. NOTES.md has the rules and the open questions.
+`links` (fallback repair), then `edits`, `scan` and `audit`, `encoding` (checking a script),
+`term_text` (reading and refusing terms), and `main`. NOTES.md has the rules and the open questions.
 
 For the proofs, start with `proved` and the claims on `edits.add` and `edits.remove`. They use the
 words of `rules`, about the copy of the nodes in `mirror`, and the lemmas are in src/proofs/. None of
