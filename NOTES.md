@@ -1,14 +1,9 @@
 # Notes
 
 ## Open questions about the spec
-- **What counts as an occurrence?** The spec says "a search for each term", so a term matches
-  wherever its bytes appear, even inside a word. Case, accents and Unicode normalization all count:
-  "Mana" doesn't find "mana". Whole words only, or folded case, would be a new option.
-- **What is a position?** A scan gives the start of each occurrence both as a line and a column,
-  for people, and as a byte offset, for programs.
-- **How huge is huge?** The spec gives no size. The aim is a million terms, with memory bounded by
-  a page cache and not by the glossary.
-- REVIEWS.md has six more choices for the owner, such as what to do with scripts in other encodings.
+- **How should an older glossary lose a term that begins with a byte-order mark and also has a NUL?**
+  A file's line loses the mark, and a command line can't hold the NUL, so `remove` can't name it. For
+  now, load the other terms into a new glossary. `remove` could gain an option to take lines as they are.
 
 ## Rules that must always hold
 1. A scan finds exactly the occurrences that a search for each term would, overlaps included.
@@ -25,24 +20,30 @@
    term, wherever the line is in the file.
 
 ## Other rules that a user would notice
+- A plain scan matches exact bytes, even inside a word. Case, accents and Unicode normalization all
+  count, so "Mana" doesn't find "mana".
 - A term is non-empty UTF-8 text with no line break, so no occurrence spans two lines.
 - In a file of terms, CR LF and all the byte-order marks at a line's start are dropped. A line that's
   then blank is skipped. Blank means only Unicode white space, U+200B to U+200D, U+2060 and U+FEFF.
   Spaces around a term are part of it.
 - One bad term refuses the whole edit. The first is named, and the command line comes before the file.
+- If an older glossary has a term that's blank or begins with a mark, `list | remove --from -` leaves
+  it. A line with a leading mark names the term without that mark.
 - An option that's given twice is refused, so an edit takes one `--from`.
 - Adding a term that's there, or removing one that isn't, is counted in the summary and succeeds.
 - A scan lists occurrences in the order that they end, and the longest first where they end together.
   It succeeds whether or not it finds any.
-- Lines and columns count from 1, and offsets from 0. Only LF ends a line. A column counts code
-  points, apart from a byte-order mark at the script's start. A term that begins with that mark is
-  in column 1. A byte that isn't valid UTF-8 has a column, unless it's from 0x80 to 0xBF.
+- A position is where an occurrence starts. Lines and columns count from 1, and offsets from 0. Only
+  LF ends a line. A column counts code points, apart from a byte-order mark at the script's start. An
+  older glossary's term that begins with that mark is in column 1. A byte that isn't valid UTF-8 has a
+  column, unless it's from 0x80 to 0xBF.
 - A script with a UTF-16 byte-order mark is refused at once, with nothing printed. Any other is scanned
   as bytes to its end. A character that's cut off by that end isn't valid. If such a scan also meets a
   failure that exits with 1, only that is reported.
 - `list` is in the order of the terms' bytes.
-- Readers run side by side, and an edit runs alone. An edit waits until there are no readers, so it's
-  held up by a scan whose input or output is stalled, or by scans that keep overlapping.
+- Readers run side by side, and an edit runs alone. An edit waits until there are no readers, however
+  long that takes. So it's held up by a scan whose input or output is stalled, or by scans that keep
+  overlapping.
 - A command keeps to the folder that it locked, even if that's moved. One that's still waiting for the
   lock goes on to the folder that has taken its place.
 - A journal that's beside another version of the page file, as after a backup is copied over it, stops

@@ -51,8 +51,9 @@ To feed one command's output to an edit, use `--from -`. With `xargs`, the two c
 other for ever.
 
 ## Size and speed
-A million terms of one to three words take about 200 MB. On a small virtual machine, loading them
-took 10 to 30 s, a commit of 2,000 more took under a second, and a scan read about 1 MB a second.
+It's meant to serve a million terms. With one to three words each, those take about 200 MB. On a small
+virtual machine, loading them took 10 to 30 s, a commit of 2,000 more took under a second, and a scan
+read about 1 MB a second.
 
 An edit's cost depends on how many nodes end with the part of the term that was already there. Most
 take milliseconds, but a term such as "e" affects so many that it takes seconds. That adds up if many

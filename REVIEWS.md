@@ -28,6 +28,8 @@ All six have since been fixed.
 
 ### For the owner to decide
 Each of these follows from a choice that README.md or NOTES.md names, and could hurt a user.
+All six have since been decided. Scripts in other encodings, joined files and blank terms are fixed.
+The other three stay as limits, which README.md and NOTES.md give.
 - **A script in another encoding passes in silence.** With "café" and "魔法" as terms, scripts in
   Windows-1252, Shift JIS, big-endian UTF-32 or UTF-16 with no byte-order mark had no hits, and exited
   with 0. So did "café" with a combining accent. A file of terms in UTF-16 with no mark added terms
