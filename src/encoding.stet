@@ -77,10 +77,7 @@ proof fn character_follows(bytes: [u8], at: Int) {
   claim utf8_whole(bytes, at)
 
   if at > 0 {
-    utf8_rest(bytes)
-    utf8_rest(bytes[..at])
     width = utf8_width(bytes[0])
-    prove bytes[..at][width..] == bytes[width..][..at - width]
     character_follows(bytes[width..], at - width)
   }
 }
