@@ -1,12 +1,14 @@
 # Notes
 
 ## Open questions about the spec
-- **How should an older glossary lose a term that begins with a byte-order mark and also has a NUL?**
-  A file's line loses the mark, and a command line can't hold the NUL, so `remove` can't name it. For
-  now, load the other terms into a new glossary. `remove` could gain an option to take lines as they are.
+- **Should `--words` make exceptions of a few more characters of Japanese text?** The halfwidth ｰ, ﾞ
+  and ﾟ (U+FF70, U+FF9E, U+FF9F), the combining voicing marks (U+3099, U+309A) and the ideographic
+  variation selectors (U+E0100 to U+E01EF) are letters or marks of no one script. So they're word
+  characters, as the rule was given, and HP is found in ユーザーHP but not in ﾕｰｻﾞｰHP.
 
 ## Rules that must always hold
-1. A scan finds exactly the occurrences that a search for each term would, overlaps included.
+1. A scan with no option finds exactly the occurrences that a search for each term would, overlaps
+   included.
 2. Every fallback link points to the longest valid ending, after any edit or recovery.
 3. Removing a term frees only nodes that no other term needs, and it frees all of those.
 4. An edit is saved whole or not at all, and one that was reported as saved, or that a reader has
@@ -18,10 +20,23 @@
    the script arrives in pieces. It prints the same occurrences whatever its exit code.
 9. Any term that `add` accepts is printed by `list` as a line that `--from` reads back as that same
    term, wherever the line is in the file.
+10. With any of `--loose`, `--words` and `--longest`, a scan prints exactly the lines that trying every
+    term at every place by their rules would give, each once and in order, however the script arrives
+    in pieces. If it meets a damaged page, it has printed no line that the whole scan wouldn't.
+11. A scan writes nothing to the folder, and its memory doesn't grow with the script.
 
 ## Other rules that a user would notice
 - A plain scan matches exact bytes, even inside a word. Case, accents and Unicode normalization all
   count, so "Mana" doesn't find "mana".
+- `--loose` matches characters that are the same under simple case folding, ’ with ', and a space with
+  U+00A0 and U+202F. Each line gains the script's spelling, and positions are the script's own.
+- `--words` drops an occurrence that starts or ends between two word characters of the script. Those
+  are letters, marks and decimal digits, apart from Han, Hiragana, Katakana, Hangul, Thai, Lao, Khmer,
+  Myanmar, U+30FC and U+FE00 to U+FE0F.
+- `--longest` drops an occurrence that lies wholly inside a longer one that the other options keep.
+- A byte that isn't valid UTF-8 matches nothing, not even U+FFFD, and isn't a word character.
+- With any of those options, a line may wait for more of the script: for the next character, and with
+  `--longest` until no longer term could cover it. None waits past the end of its line.
 - A term is non-empty UTF-8 text with no line break, so no occurrence spans two lines.
 - In a file of terms, CR LF and all the byte-order marks at a line's start are dropped. A line that's
   then blank is skipped. Blank means only Unicode white space, U+200B to U+200D, U+2060 and U+FEFF.
@@ -29,10 +44,12 @@
 - One bad term refuses the whole edit. The first is named, and the command line comes before the file.
 - If an older glossary has a term that's blank or begins with a mark, `list | remove --from -` leaves
   it. A line with a leading mark names the term without that mark.
+- An older term that begins with a mark and also has a NUL can't be removed, since a file's line loses
+  the mark and a command line can't hold the NUL. Load the other terms into a new glossary.
 - An option that's given twice is refused, so an edit takes one `--from`.
 - Adding a term that's there, or removing one that isn't, is counted in the summary and succeeds.
 - A scan lists occurrences in the order that they end, and the longest first where they end together.
-  It succeeds whether or not it finds any.
+  Terms that match the same text are in the order of their bytes. It succeeds whether or not it finds any.
 - A position is where an occurrence starts. Lines and columns count from 1, and offsets from 0. Only
   LF ends a line. A column counts code points, apart from a byte-order mark at the script's start. An
   older glossary's term that begins with that mark is in column 1. A byte that isn't valid UTF-8 has a
