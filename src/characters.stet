@@ -1,0 +1,31 @@
+// What a scan's options take a character to be.
+import unicode
+
+// These match each other as the cases of a letter do. Each pair is a character and its plain form.
+const punctuation: List<(Char, Char)> = [('’', '\''), ('\u{a0}', ' '), ('\u{202f}', ' ')]
+
+// Two characters match loosely just when they have the same loose form.
+pub fn loose_form(character: Char) -> Char {
+  for (special, plain) in punctuation {
+    if character == special { return plain }
+  }
+
+  unicode.fold_char(character)
+}
+
+// For each loose form that several characters have, those characters in order.
+const groups: Map<Char, List<Char>> = group_by_loose_form()
+
+fn group_by_loose_form() -> Map<Char, List<Char>> {
+  cased = unicode.case_pairs().map(code => Char.of(u32(code)) else panic("it's a character"))
+  var members = cased + punctuation.flat_map(((special, plain)) => [special, plain])
+  members.sort()
+  members.dedup()
+  members.group_by(loose_form)
+}
+
+// Passes `visit` each character that has this loose form, in the order of their bytes.
+pub fn each_with_loose_form<E>(form: Char, visit: fn(Char) fails E) {
+  group = groups.get(form) else return visit(form)
+  for character in group { visit(character) }
+}
