@@ -148,3 +148,49 @@ pub fn first_flaw(script: [u8]) -> (Int, Int)? {
 
   none
 }
+
+// Characters that a scan's options tell apart, or don't. Two match loosely if they have one family.
+pub table Glyph  | character: Char | family: Str {
+  a              | 'a'             | "a"
+  capital_a      | 'A'             | "a"
+  k              | 'k'             | "k"
+  kelvin         | '\u{212a}'      | "k"
+  space          | ' '             | "space"
+  no_break_space | '\u{a0}'        | "space"
+  apostrophe     | '\''            | "apostrophe"
+  curly_quote    | '’'             | "apostrophe"
+  deseret        | '𐐨'             | "deseret"
+  capital_deseret | '𐐀'            | "deseret"
+  magic          | '魔'            | "magic"
+  accent         | '\u{301}'       | "accent"
+  replacement    | '\u{fffd}'      | "replacement"
+  mark           | '\u{feff}'      | "mark"
+  nul            | '\u{0}'         | "nul"
+}
+
+// Each pick is one of a few glyphs that a test draws first, so that phrases often overlap.
+pub data Palette { first: Glyph, rest: List<Glyph> } where rest.size <= 3
+pub data Phrase { first: u8, rest: List<u8> } where rest.size <= 4
+
+pub fn Palette.spell(self, phrase: Phrase) -> Text {
+  families = ([@first] + @rest).map(glyph => glyph.family)
+  glyphs = Glyph.all.filter(glyph => families.has(glyph.family))
+  ([phrase.first] + phrase.rest).map(pick => "{glyphs[pick % glyphs.size].character}").join("")
+}
+
+fn glyph_of(character: Char) -> Glyph? {
+  Glyph.all.first_where(glyph => glyph.character == character)
+}
+
+// Where a term ends, if it matches the script from `start`.
+pub fn end_of_match(term: Str, script: [u8], start: Int, is_loose: Bool) -> Int? {
+  var at = start
+  for wanted in term.chars {
+    (seen, size) = try script.decode_char(at)
+    is_akin = glyph_of(seen) is some(glyph) and glyph.family == glyph_of(wanted)?.family
+    if seen != wanted and not (is_loose and is_akin) { return none }
+    at += size
+  }
+
+  at
+}

@@ -1,0 +1,169 @@
+// Finding the terms that a script ends with, a character at a time, and loosely if that's asked.
+//
+// The glossary's fallback links can't serve for that, since several of its strings may match the
+// same text. So this builds a second Aho-Corasick machine in memory, in which each state stands for
+// all the nodes that match one text. It builds only the part that the script reaches.
+import ./arena { Arena }
+import ./characters
+import ./node { NodeId, root }
+import ./tree { Entry, entry }
+
+// The terms that match the same text, in the order of their bytes.
+pub type Terms = Frozen<List<Text>>
+
+// A node's string, as its last character and the position of the spelling that comes before that.
+data Spelling { node: NodeId, last: Char, before: Size }
+
+type StateId = Size
+
+// The state of the empty text, and its one spelling, are the first in their lists.
+const start = 0
+
+data State {
+  length: Size,  // of its text, in characters
+  first_spelling: Size,
+  spelling_count: Size,
+  terms: Terms? = none,
+
+  // The longest proper ending of its text that matches a beginning of a term, and a whole one.
+  fallback: StateId = start,
+  shorter_term: StateId? = none,
+}
+
+// How many steps a matcher remembers before it starts afresh, so that a long script can't fill the
+// memory.
+pub const usual_capacity = 1 << 16
+
+pub type Matcher {
+  is_loose: Bool,
+  capacity: Size = usual_capacity,
+
+  // The longest ending of the script so far that matches a beginning of a term.
+  current: StateId = start,
+  states: List<State> = [State { length: 0, first_spelling: start, spelling_count: 1 }],
+  spellings: List<Spelling> = [Spelling { node: root, last: '\u{0}', before: start }],
+
+  // Where each character has led from each state.
+  steps: Map<(StateId, Char), StateId> = Map(),
+}
+
+pub fn Matcher.new(is_loose: Bool, capacity: Size) -> Matcher { Matcher { is_loose, capacity } }
+
+// How many of the script's latest characters may be part of an occurrence, now or later.
+pub fn Matcher.reach(self) -> Size { @states[@current].length }
+
+// Takes the script's next character, or none for a byte that isn't part of one.
+pub fn Matcher.advance(edit self, edit arena: Arena, character: Char?) {
+  valid = character else {
+    @current = start
+    return
+  }
+
+  if @steps.size >= @capacity { @start_afresh(edit arena) }
+  @step(edit arena, valid)
+}
+
+// Passes `visit` the terms that the script so far ends with, and their length in characters. It
+// goes from the longest down, for as long as `visit` returns true.
+pub fn Matcher.each_ending<E>(self, visit: fn(Size, Terms) -> Bool fails E) {
+  var at = @current
+  loop {
+    state = @states[at]
+    if state.terms is some(terms) and not visit(state.length, terms) { return }
+    at = state.shorter_term else return
+  }
+}
+
+// Forgets all the states but those that the current one needs.
+fn Matcher.start_afresh(edit self, edit arena: Arena) {
+  text = @spell(@states[@current].first_spelling)
+  self = Matcher.new(@is_loose, @capacity)
+  for character in text.chars { @step(edit arena, character) }
+
+  // A very long term needs many states, and they mustn't be built again for each character.
+  @capacity = max(@capacity, 2 * @steps.size)
+}
+
+fn Matcher.step(edit self, edit arena: Arena, character: Char) {
+  form = if @is_loose { characters.loose_form(character) } else { character }
+
+  // Go down the fallbacks, as far as a state from which this step is known.
+  var unknown = List<StateId>(), at = @current, reached: StateId = start
+  loop {
+    if @steps.get((at, form)) is some(known) {
+      reached = known
+      break
+    }
+
+    unknown.push(at)
+    if at == start { break }
+    at = @states[at].fallback
+  }
+
+  // On the way back, each new state falls back to the one that was reached before it.
+  for from in reverse unknown {
+    reached = @add_state(edit arena, from, form, fallback: reached) else reached
+    @steps[(from, form)] = reached
+  }
+
+  @current = reached
+}
+
+// Adds the state for another's text and one more character, unless no term begins that way.
+fn Matcher.add_state(
+  edit self,
+  edit arena: Arena,
+  from: StateId,
+  form: Char,
+  fallback: StateId,
+) -> StateId? {
+  State { length, first_spelling, spelling_count, .. } = @states[from]
+  first_new = @spellings.size
+  var terms = List<Text>()
+  for before in first_spelling..first_spelling + spelling_count {
+    parent = entry(edit arena, @spellings[before].node)
+    each_match(form, @is_loose, last => {
+      found = descend(edit arena, parent, last) else return
+      @spellings.push(Spelling { node: found.id, last, before })
+      if found.node.is_term { terms.push(@spell(@spellings.size - 1)) }
+    })
+  }
+
+  if @spellings.size == first_new { return none }
+
+  ending = @states[fallback]
+  shorter_term = if ending.terms is none { ending.shorter_term } else { some(fallback) }
+  @states.push(State {
+    length: length + 1,
+    first_spelling: first_new,
+    spelling_count: @spellings.size - first_new,
+    terms: if terms.is_empty() { none } else { Frozen.of(terms) },
+    fallback,
+    shorter_term,
+  })
+
+  @states.size - 1
+}
+
+fn each_match<E>(form: Char, is_loose: Bool, visit: fn(Char) fails E) {
+  if is_loose { characters.each_with_loose_form(form, visit) } else { visit(form) }
+}
+
+// Goes down the letter tree by each of a character's bytes.
+fn descend(edit arena: Arena, from: Entry, character: Char) -> Entry? {
+  var at = from
+  for letter in "{character}".bytes { at = try tree.child(edit arena, at, letter) }
+  at
+}
+
+fn Matcher.spell(self, spelling: Size) -> Text {
+  var backward = List<Char>(), at = spelling
+  while at != start {
+    backward.push(@spellings[at].last)
+    at = @spellings[at].before
+  }
+
+  var text = ""
+  for character in reverse backward { text.push_char(character) }
+  text
+}
