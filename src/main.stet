@@ -2,13 +2,14 @@
 import cli
 import io
 import system
-import ./arena
+import ./arena { Arena }
 import ./audit
 import ./edits { Term }
 import ./encoding
+import ./finder { Finder, Reading }
 import ./journal
 import ./pager { CacheSize, Location }
-import ./scan { Scanner }
+import ./scan { Hit, Scanner }
 import ./term_text
 import ./tree
 
@@ -56,13 +57,13 @@ data Options {
 }
 
 type Command =
-  | create                               // make an empty glossary
-  | add(terms: List<Text>, TermFile)     // add terms, in one commit
-  | remove(terms: List<Term>, TermFile)  // remove terms, in one commit
-  | scan(script: cli.FileOrDash?)        // print each term in a script, or in standard input
-  | list                                 // print every term
-  | check                                // verify every page and every link
-  | stats                                // print the glossary's size
+  | create                                  // make an empty glossary
+  | add(terms: List<Text>, TermFile)        // add terms, in one commit
+  | remove(terms: List<Term>, TermFile)     // remove terms, in one commit
+  | scan(script: cli.FileOrDash?, Reading)  // print each term in a script, or in standard input
+  | list                                    // print every term
+  | check                                   // verify every page and every link
+  | stats                                   // print the glossary's size
 
 data TermFile {
   // also take a term from each line of this file
@@ -144,7 +145,57 @@ fn remove_terms(location: Location, terms: [Term]) {
   )
 }
 
-fn scan_script(location: Location, script: Path?) {
+// Fills a row with the fields that every scan prints.
+inline fn start_row(edit row: List<u8>, hit: Hit) {
+  row.clear()
+  row.extend("{hit.line}:{hit.column}\t{hit.offset}\t")
+  row.extend(hit.term)
+}
+
+fn print_exact(
+  edit nodes: Arena,
+  edit input: io.Reader,
+  edit checker: encoding.Checker,
+  has_byte_order_mark: Bool,
+) {
+  var scanner = Scanner.new(edit nodes, has_byte_order_mark), row = List<u8>()
+  io.with_stdout(
+    print => while input.next() is some(piece) {
+      checker.feed(piece)
+      scanner.feed(edit nodes, piece, hit => {
+        start_row(edit row, hit)
+        row.push('\n')
+        print(row)
+      })
+    }
+  )
+}
+
+fn print_by_reading(
+  edit nodes: Arena,
+  edit input: io.Reader,
+  edit checker: encoding.Checker,
+  has_byte_order_mark: Bool,
+  reading: Reading,
+) {
+  var found = Finder.new(reading, has_byte_order_mark), row = List<u8>()
+  io.with_stdout(
+    print => loop {
+      piece = input.next()
+      if piece is some(bytes) { checker.feed(bytes) }
+      found.feed(edit nodes, piece, (hit, spelling) => {
+        start_row(edit row, hit)
+        if reading.loose { row.extend("\t{spelling}") }
+        row.push('\n')
+        print(row)
+      })
+
+      if piece is none { break }
+    }
+  )
+}
+
+fn scan_script(location: Location, script: Path?, reading: Reading) {
   var input = io.reader_or_stdin(script)
   _ = input.fill(3)
   start = input.buffered()
@@ -154,21 +205,13 @@ fn scan_script(location: Location, script: Path?) {
     fail BadInput { problem: "the script is in UTF-16, so convert it to UTF-8" }
   }
 
-  var nodes = arena.open_to_read(location)
-  var scanner = Scanner.new(edit nodes, has_byte_order_mark: start.starts_with("\u{feff}"))
-  var checker = encoding.Checker.new(), row = List<u8>()
-  io.with_stdout(
-    print => while input.next() is some(piece) {
-      checker.feed(piece)
-      scanner.feed(edit nodes, piece, hit => {
-        row.clear()
-        row.extend("{hit.line}:{hit.column}\t{hit.offset}\t")
-        row.extend(hit.term)
-        row.push('\n')
-        print(row)
-      })
-    }
-  )
+  has_byte_order_mark = start.starts_with("\u{feff}")
+  var nodes = arena.open_to_read(location), checker = encoding.Checker.new()
+  if reading == Reading {} {
+    print_exact(edit nodes, edit input, edit checker, has_byte_order_mark)
+  } else {
+    print_by_reading(edit nodes, edit input, edit checker, has_byte_order_mark, reading)
+  }
 
   // This comes last, so that every occurrence is printed and any other failure is the one reported.
   if checker.first_flaw() is some(flaw) {
@@ -207,15 +250,31 @@ fn run(options: Options) {
     :create => arena.create(location.folder)
     :add(terms, more) => add_terms(location, gather_terms(terms, more, term_text.reason_not_to_add))
     :remove(terms, more) => remove_terms(location, gather_terms(terms, more, _ => none))
-    :scan(script) => scan_script(location, script?.path())
+    :scan(script, reading) => scan_script(location, script?.path(), reading)
     :list => list_terms(location)
     :check => check(location)
     :stats => print_stats(location)
   }
 }
 
+// Any option that's given twice is refused, but `reject_repeats` only covers those with a value.
+fn read_options() -> Options {
+  options = cli.read<Options>("glossary", reject_repeats: true)
+  if options.command is not :scan(_, _) { return options }
+
+  var flags = Set<Text>()
+  for argument in Env.args() {
+    if argument == "--" { break }
+    if argument.starts_with("--") and not flags.add("{argument}") {
+      fail cli.invalid("glossary", "{system.unquoted_line(argument)} was given twice")
+    }
+  }
+
+  options
+}
+
 fn main() -> u8 {
-  options = cli.read<Options>("glossary", reject_repeats: true) catch e { return cli.report(e) }
+  options = read_options() catch e { return cli.report(e) }
   run(options) catch e {
     return match e {
       BadInput(bad) => io.report(2, "glossary: {system.unquoted_line(bad.problem)}")

@@ -382,6 +382,51 @@ test "a scan succeeds just when its script is plain UTF-8, however that arrives"
   })
 }
 
+fn with_game_terms(scene: fn()) {
+  with_glossary(() => {
+    terms = `Ash Mana mana "Mana Potion" Potion "Potion Belt" "King's Road" 魔法 HP +5 Straße cafe`
+    expect run_command("g add {terms}")
+      == prints("terms added 12, already there 0, nodes made 61, links redirected 6\n")
+    scene()
+  })
+}
+
+fn prints_lines(lines: [Str]) -> CommandResult { prints(lines.map(line => "{line}\n").join("")) }
+
+test "--loose ignores case and kinds of apostrophe and space, and gives both spellings"
+    with scenarios {
+  with_game_terms(() => {
+    script = "MANA\u{a0}potion\nSTRASSE STRAẞE king’s road\nflash café\n"
+    expect run_command("g scan --loose", input: script) == prints_lines([
+      "1:1\t0\tMana\tMANA",
+      "1:1\t0\tmana\tMANA",
+      "1:1\t0\tMana Potion\tMANA\u{a0}potion",
+      "1:6\t6\tPotion\tpotion",
+      "2:9\t21\tStraße\tSTRAẞE",
+      "2:16\t30\tKing's Road\tking’s road",
+      "3:3\t46\tAsh\tash",
+    ])
+
+    expect run_command("g scan --loose", input: "HP") == prints("1:1\t0\tHP\tHP\n")
+    expect run_command("g scan --loose", input: "") == prints("")
+  })
+}
+
+test "only a scan takes a scan's options, and each just once" with scenarios {
+  option = "--loose"
+  with_game_terms(() => {
+    for command in ["create", "add ASH", "remove Ash", "list", "check", "stats"] {
+      expect run_command("g {command} {option}")
+        == refused(2, "unknown option {option} (see --help)")
+    }
+
+    expect run_command("g scan {option} {option}")
+      == refused(2, "{option} was given twice (see --help)")
+    expect run_command("g add -- {option} {option}").stdout.starts_with("terms added 1,")
+    expect run_command("g stats").stdout.starts_with("terms 13\n")
+  })
+}
+
 test "a damaged page stops each command that needs it" (position: u16, bit: u8) with scenarios {
   with_glossary(() => {
     expect run_command("g add he she").exit_code == 0

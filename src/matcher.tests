@@ -6,7 +6,7 @@ import ./pager { Location }
 
 with Fs, Disk, FileInfo, FileControl = FakeDisk.new()
 
-fn with_terms<E>(terms: [Text], scene: fn(edit Arena) fails E) {
+pub fn with_terms<E>(terms: [Text], scene: fn(edit Arena) fails E) {
   location = Location { folder: "g", cache_pages: 2 }
   arena.create("g")
   arena.transact(location, (edit nodes) => _ = edits.add(edit nodes, terms.map(term => Term(term))))

@@ -113,13 +113,15 @@ pub fn search(terms: Set<Text>, script: [u8]) -> Text {
   }
 
   var report = ""
-  for (_, start, term) in found.sorted() {
-    before = script[..start].strip_prefix("\u{feff}") else script[..start]
-    lines = before.split('\n').list()
-    report.add("{lines.size}:{columns_in(lines[lines.size - 1]) + 1}\t{start}\t{term}\n")
-  }
+  for (_, start, term) in found.sorted() { report.add("{position_of(script, start)}\t{term}\n") }
 
   report
+}
+
+fn position_of(script: [u8], start: Int) -> Text {
+  before = script[..start].strip_prefix("\u{feff}") else script[..start]
+  lines = before.split('\n').list()
+  "{lines.size}:{columns_in(lines[lines.size - 1]) + 1}\t{start}"
 }
 
 // A byte that isn't part of a character has a column, unless it could only continue one.
@@ -150,22 +152,22 @@ pub fn first_flaw(script: [u8]) -> (Int, Int)? {
 }
 
 // Characters that a scan's options tell apart, or don't. Two match loosely if they have one family.
-pub table Glyph  | character: Char | family: Str {
-  a              | 'a'             | "a"
-  capital_a      | 'A'             | "a"
-  k              | 'k'             | "k"
-  kelvin         | '\u{212a}'      | "k"
-  space          | ' '             | "space"
-  no_break_space | '\u{a0}'        | "space"
-  apostrophe     | '\''            | "apostrophe"
-  curly_quote    | '’'             | "apostrophe"
-  deseret        | '𐐨'             | "deseret"
-  capital_deseret | '𐐀'            | "deseret"
-  magic          | '魔'            | "magic"
-  accent         | '\u{301}'       | "accent"
-  replacement    | '\u{fffd}'      | "replacement"
-  mark           | '\u{feff}'      | "mark"
-  nul            | '\u{0}'         | "nul"
+pub table Glyph   | character: Char | family: Str {
+  a               | 'a'             | "a"
+  capital_a       | 'A'             | "a"
+  k               | 'k'             | "k"
+  kelvin          | '\u{212a}'      | "k"
+  space           | ' '             | "space"
+  no_break_space  | '\u{a0}'        | "space"
+  apostrophe      | '\''            | "apostrophe"
+  curly_quote     | '’'             | "apostrophe"
+  deseret         | '𐐨'             | "deseret"
+  capital_deseret | '𐐀'             | "deseret"
+  magic           | '魔'            | "magic"
+  accent          | '\u{301}'       | "accent"
+  replacement     | '\u{fffd}'      | "replacement"
+  mark            | '\u{feff}'      | "mark"
+  nul             | '\u{0}'         | "nul"
 }
 
 // Each pick is one of a few glyphs that a test draws first, so that phrases often overlap.
@@ -193,4 +195,48 @@ pub fn end_of_match(term: Str, script: [u8], start: Int, is_loose: Bool) -> Int?
   }
 
   at
+}
+
+pub data Flags { loose: Bool }
+
+pub fn all_flags() -> List<Flags> { List.filled_by(2, bits => Flags { loose: (bits & 1) != 0 }) }
+
+// What a scan with options should print, by trying each term at each position.
+pub fn search_with(flags: Flags, terms: Set<Text>, script: [u8]) -> Text {
+  var found = List<(Int, Int, Text)>()
+  for term in terms {
+    for start in 0..script.size {
+      end = end_of_match(term, script, start, flags.loose) else continue
+      found.push((end, start, term))
+    }
+  }
+
+  var report = ""
+  for (end, start, term) in found.sorted() {
+    spelling = if flags.loose { "\t{script[start..end].utf8_lossy()}" } else { "" }
+    report.add("{position_of(script, start)}\t{term}{spelling}\n")
+  }
+
+  report
+}
+
+// A cut phrase lacks its last byte, which may leave part of a character.
+pub type Passage = phrase(Phrase) | term(pick: u8) | cut(Phrase) | line_break | stray(pick: u8)
+
+const stray_bytes: List<u8> = [0x80, 0xaa, 0xc2, 0xe2, 0xf0, 0xff]
+
+// The script ends with all of the terms, so that each is found.
+pub fn Palette.script(self, passages: [Passage], terms: [Text]) -> List<u8> {
+  opening = passages.flat_map(passage => match passage {
+    :phrase(phrase) => concat([@spell(phrase)])
+    :term(pick) => concat([if terms.is_empty() { "" } else { terms[pick % terms.size] }])
+    :cut(phrase) => {
+      whole = @spell(phrase)
+      copy whole.bytes[..whole.size - 1]
+    }
+    :line_break => concat(["\n"])
+    :stray(pick) => [stray_bytes[pick % stray_bytes.size]]
+  })
+
+  concat([opening, terms.join("")])
 }

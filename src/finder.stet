@@ -1,0 +1,69 @@
+// Finding terms by a scan's options, in a script that arrives in pieces of any size.
+import cli
+import ./arena { Arena }
+import ./decoder { Decoder, Unit }
+import ./matcher { Matcher, Terms }
+import ./scan { Hit }
+
+// A scan's options.
+pub data Reading {
+  loose: Bool = false,  // ignore case, and the kind of apostrophe or space
+}
+
+pub Reading is cli.Cli
+
+// Where some terms occur, counted in units of the script. `end` is just past the last.
+data Span { start: Int, end: Int, terms: Terms }
+
+pub type Finder {
+  decoder: Decoder,
+  matcher: Matcher,
+  recent: Deque<Unit> = Deque(),  // the units that an occurrence still to be reported may have
+  count: Int = 0,                 // of the units so far
+}
+
+pub fn Finder.new(
+  reading: Reading,
+  has_byte_order_mark: Bool,
+  capacity: Size = matcher.usual_capacity,
+) -> Finder {
+  Finder {
+    decoder: Decoder.new(has_byte_order_mark),
+    matcher: Matcher.new(reading.loose, capacity),
+  }
+}
+
+// Takes the script's next piece, or none at its end. Reports each occurrence that this settles,
+// with its text as the script spells it.
+pub fn Finder.feed<E>(edit self, edit arena: Arena, piece: [u8]?, report: fn(Hit, Str) fails E) {
+  if piece is some(bytes) { @decoder.feed(bytes) } else { @decoder.end() }
+  while @decoder.next() is some(unit) {
+    @report_endings(report)
+    @matcher.advance(edit arena, unit.character)
+    @recent.push_back(unit)
+    @count += 1
+    while @recent.size > @matcher.reach() { @recent.pop_front() }
+  }
+
+  if piece is none { @report_endings(report) }
+}
+
+// Reports the occurrences that end with the latest unit.
+fn Finder.report_endings<E>(self, report: fn(Hit, Str) fails E) {
+  @matcher.each_ending((length, terms) => {
+    @report_span(Span { start: @count - length, end: @count, terms }, report)
+    true
+  })
+}
+
+fn Finder.unit(self, position: Int) -> Unit { @recent[@recent.size - (@count - position)] }
+
+fn Finder.report_span<E>(self, span: Span, report: fn(Hit, Str) fails E) {
+  var text = ""
+  for position in span.start..span.end {
+    text.push_char(@unit(position).character else panic("an invalid byte matches nothing"))
+  }
+
+  Unit { line, column, offset, .. } = @unit(span.start)
+  for term in span.terms.value { report(Hit { term, line, column, offset }, text) }
+}
