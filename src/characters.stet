@@ -29,3 +29,19 @@ pub fn each_with_loose_form<E>(form: Char, visit: fn(Char) fails E) {
   group = groups.get(form) else return visit(form)
   for character in group { visit(character) }
 }
+
+// Whether `--words` keeps an occurrence from starting or ending between this and another such.
+pub fn is_word_character(character: Char) -> Bool {
+  is_letter_mark_or_digit = unicode.is_letter(character)
+    or unicode.is_digit(character)
+    or unicode.category(character) is :nonspacing_mark | :spacing_mark | :enclosing_mark
+  is_variation_selector = character is '\u{fe00}'..='\u{fe0f}'
+  is_letter_mark_or_digit and not is_variation_selector and not is_unspaced(character)
+}
+
+// Spaces don't show where words end in these scripts. Both kana share ー, so it belongs to neither.
+fn is_unspaced(character: Char) -> Bool {
+  character == 'ー'
+    or unicode.script(character) is :han | :hiragana | :katakana | :hangul | :thai | :lao | :khmer
+      | :myanmar
+}

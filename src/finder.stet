@@ -1,6 +1,7 @@
 // Finding terms by a scan's options, in a script that arrives in pieces of any size.
 import cli
 import ./arena { Arena }
+import ./characters
 import ./decoder { Decoder, Unit }
 import ./matcher { Matcher, Terms }
 import ./scan { Hit }
@@ -8,6 +9,7 @@ import ./scan { Hit }
 // A scan's options.
 pub data Reading {
   loose: Bool = false,  // ignore case, and the kind of apostrophe or space
+  words: Bool = false,  // drop what starts or ends inside a word
 }
 
 pub Reading is cli.Cli
@@ -15,11 +17,16 @@ pub Reading is cli.Cli
 // Where some terms occur, counted in units of the script. `end` is just past the last.
 data Span { start: Int, end: Int, terms: Terms }
 
+// A unit of the script, and whether an occurrence may start or end just before it.
+data Place { unit: Unit, is_boundary: Bool }
+
 pub type Finder {
+  reading: Reading,
   decoder: Decoder,
   matcher: Matcher,
-  recent: Deque<Unit> = Deque(),  // the units that an occurrence still to be reported may have
-  count: Int = 0,                 // of the units so far
+  recent: Deque<Place> = Deque(),  // the units that an occurrence still to be reported may have
+  count: Int = 0,                  // of the units so far
+  is_in_word: Bool = false,        // the latest unit is a word character, and that counts
 }
 
 pub fn Finder.new(
@@ -28,6 +35,7 @@ pub fn Finder.new(
   capacity: Size = matcher.usual_capacity,
 ) -> Finder {
   Finder {
+    reading,
     decoder: Decoder.new(has_byte_order_mark),
     matcher: Matcher.new(reading.loose, capacity),
   }
@@ -38,9 +46,14 @@ pub fn Finder.new(
 pub fn Finder.feed<E>(edit self, edit arena: Arena, piece: [u8]?, report: fn(Hit, Str) fails E) {
   if piece is some(bytes) { @decoder.feed(bytes) } else { @decoder.end() }
   while @decoder.next() is some(unit) {
-    @report_endings(report)
+    was_in_word = @is_in_word
+    @is_in_word =
+      @reading.words and unit.character is some(valid) and characters.is_word_character(valid)
+    is_boundary = not (was_in_word and @is_in_word)
+    if is_boundary { @report_endings(report) }
+
     @matcher.advance(edit arena, unit.character)
-    @recent.push_back(unit)
+    @recent.push_back(Place { unit, is_boundary })
     @count += 1
     while @recent.size > @matcher.reach() { @recent.pop_front() }
   }
@@ -48,22 +61,23 @@ pub fn Finder.feed<E>(edit self, edit arena: Arena, piece: [u8]?, report: fn(Hit
   if piece is none { @report_endings(report) }
 }
 
-// Reports the occurrences that end with the latest unit.
+// Reports the occurrences that end with the latest unit, which a boundary follows.
 fn Finder.report_endings<E>(self, report: fn(Hit, Str) fails E) {
   @matcher.each_ending((length, terms) => {
-    @report_span(Span { start: @count - length, end: @count, terms }, report)
+    start = @count - length
+    if @place(start).is_boundary { @report_span(Span { start, end: @count, terms }, report) }
     true
   })
 }
 
-fn Finder.unit(self, position: Int) -> Unit { @recent[@recent.size - (@count - position)] }
+fn Finder.place(self, position: Int) -> Place { @recent[@recent.size - (@count - position)] }
 
 fn Finder.report_span<E>(self, span: Span, report: fn(Hit, Str) fails E) {
   var text = ""
   for position in span.start..span.end {
-    text.push_char(@unit(position).character else panic("an invalid byte matches nothing"))
+    text.push_char(@place(position).unit.character else panic("an invalid byte matches nothing"))
   }
 
-  Unit { line, column, offset, .. } = @unit(span.start)
+  Unit { line, column, offset, .. } = @place(span.start).unit
   for term in span.terms.value { report(Hit { term, line, column, offset }, text) }
 }

@@ -13,7 +13,7 @@ fn lines_for(
   piece_size: PieceSize,
   capacity: Size,
 ) -> Text {
-  reading = Reading { loose: flags.loose }
+  reading = Reading { loose: flags.loose, words: flags.words }
   var found = Finder.new(reading, script.starts_with("\u{feff}"), capacity), lines = ""
   for piece in script.chunks(piece_size).map(piece => some(piece)) + [none] {
     found.feed(edit nodes, piece, (hit, spelling) => {

@@ -412,8 +412,29 @@ test "--loose ignores case and kinds of apostrophe and space, and gives both spe
   })
 }
 
+test "--words drops what starts or ends inside a word" with scenarios {
+  with_game_terms(() => {
+    script = "Ashley, Ash's ASH Ash2 x_Ash éAsh\n魔法使いのHPが HP를 ユーザーHP\nx+5 +50 cafe\u{301} ⚔\u{fe0f}cafe"
+    expect run_command("g scan --words", input: script) == prints_lines([
+      "1:9\t8\tAsh",
+      "1:26\t25\tAsh",
+      "2:1\t35\t魔法",
+      "2:6\t50\tHP",
+      "2:10\t56\tHP",
+      "2:18\t74\tHP",
+      "3:2\t78\t+5",
+      "3:17\t98\tcafe",
+    ])
+
+    // Those are é in Windows-1252, and the first of its two bytes in UTF-8.
+    expect run_command("g scan --words", input: concat(["a", [0xe9], "Ash", [0xc3]]))
+      == not_plain("1:3\t2\tAsh\n", 1, 1)
+    expect run_command("g scan --words", input: "\u{1042a}Ash") == prints("")
+  })
+}
+
 test "only a scan takes a scan's options, and each just once" with scenarios {
-  option = "--loose"
+  option = each("--loose", "--words")
   with_game_terms(() => {
     for command in ["create", "add ASH", "remove Ash", "list", "check", "stats"] {
       expect run_command("g {command} {option}")

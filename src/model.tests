@@ -1,4 +1,5 @@
 // A slow and obvious glossary, written from the spec's words, and small inputs to compare it on.
+import unicode
 
 // With so few letters, terms often begin and end with each other. The last has two bytes.
 pub table Letter | text: Str {
@@ -151,7 +152,7 @@ pub fn first_flaw(script: [u8]) -> (Int, Int)? {
   none
 }
 
-// Characters that a scan's options tell apart, or don't. Two match loosely if they have one family.
+// Characters that a scan's options tell apart, or don't. Those of a family match loosely.
 pub table Glyph   | character: Char | family: Str {
   a               | 'a'             | "a"
   capital_a       | 'A'             | "a"
@@ -180,8 +181,9 @@ pub fn Palette.spell(self, phrase: Phrase) -> Text {
   ([phrase.first] + phrase.rest).map(pick => "{glyphs[pick % glyphs.size].character}").join("")
 }
 
-fn glyph_of(character: Char) -> Glyph? {
-  Glyph.all.first_where(glyph => glyph.character == character)
+fn match_loosely(a: Str, b: Str) -> Bool {
+  unicode.equals_no_case(a, b)
+    or ["'’", " \u{a0}\u{202f}"].any(kin => kin.contains(a) and kin.contains(b))
 }
 
 // Where a term ends, if it matches the script from `start`.
@@ -189,17 +191,37 @@ pub fn end_of_match(term: Str, script: [u8], start: Int, is_loose: Bool) -> Int?
   var at = start
   for wanted in term.chars {
     (seen, size) = try script.decode_char(at)
-    is_akin = glyph_of(seen) is some(glyph) and glyph.family == glyph_of(wanted)?.family
-    if seen != wanted and not (is_loose and is_akin) { return none }
+    if seen != wanted and not (is_loose and match_loosely("{seen}", "{wanted}")) { return none }
     at += size
   }
 
   at
 }
 
-pub data Flags { loose: Bool }
+pub fn is_word_character(character: Char) -> Bool {
+  category = unicode.category(character).label
+  unspaced = ["Hani", "Hira", "Kana", "Hang", "Thai", "Laoo", "Khmr", "Mymr"]
+  if unspaced.has(unicode.script(character).label) { return false }
+  if Int(character) == 0x30fc or 0xfe00 <= Int(character) <= 0xfe0f { return false }
+  category.starts_with("L") or category.starts_with("M") or category == "Nd"
+}
 
-pub fn all_flags() -> List<Flags> { List.filled_by(2, bits => Flags { loose: (bits & 1) != 0 }) }
+// The size of the word character that starts at a position, if one does.
+fn word_character_at(script: [u8], at: Int) -> Int? {
+  (character, size) = try script.decode_char(at)
+  if is_word_character(character) { size } else { none }
+}
+
+fn splits_word(script: [u8], at: Int) -> Bool {
+  word_character_at(script, at) is not none
+    and [1, 2, 3, 4].any(size => word_character_at(script, at - size) == size)
+}
+
+pub data Flags { loose: Bool, words: Bool }
+
+pub fn all_flags() -> List<Flags> {
+  List.filled_by(4, bits => Flags { loose: (bits & 1) != 0, words: (bits & 2) != 0 })
+}
 
 // What a scan with options should print, by trying each term at each position.
 pub fn search_with(flags: Flags, terms: Set<Text>, script: [u8]) -> Text {
@@ -207,6 +229,7 @@ pub fn search_with(flags: Flags, terms: Set<Text>, script: [u8]) -> Text {
   for term in terms {
     for start in 0..script.size {
       end = end_of_match(term, script, start, flags.loose) else continue
+      if flags.words and (splits_word(script, start) or splits_word(script, end)) { continue }
       found.push((end, start, term))
     }
   }
