@@ -3,19 +3,18 @@ import cli
 import ./arena { Arena }
 import ./characters
 import ./decoder { Decoder, Unit }
-import ./matcher { Matcher, Terms }
+import ./longest { Sieve, Span }
+import ./matcher { Matcher }
 import ./scan { Hit }
 
 // A scan's options.
 pub data Reading {
-  loose: Bool = false,  // ignore case, and the kind of apostrophe or space
-  words: Bool = false,  // drop what starts or ends inside a word
+  loose: Bool = false,    // ignore case, and the kind of apostrophe or space
+  words: Bool = false,    // drop what starts or ends inside a word
+  longest: Bool = false,  // drop what lies inside a longer occurrence
 }
 
 pub Reading is cli.Cli
-
-// Where some terms occur, counted in units of the script. `end` is just past the last.
-data Span { start: Int, end: Int, terms: Terms }
 
 // A unit of the script, and whether an occurrence may start or end just before it.
 data Place { unit: Unit, is_boundary: Bool }
@@ -24,6 +23,7 @@ pub type Finder {
   reading: Reading,
   decoder: Decoder,
   matcher: Matcher,
+  sieve: Sieve = Sieve.new(),
   recent: Deque<Place> = Deque(),  // the units that an occurrence still to be reported may have
   count: Int = 0,                  // of the units so far
   is_in_word: Bool = false,        // the latest unit is a word character, and that counts
@@ -50,24 +50,40 @@ pub fn Finder.feed<E>(edit self, edit arena: Arena, piece: [u8]?, report: fn(Hit
     @is_in_word =
       @reading.words and unit.character is some(valid) and characters.is_word_character(valid)
     is_boundary = not (was_in_word and @is_in_word)
-    if is_boundary { @report_endings(report) }
+    if is_boundary { @take_endings(report) }
 
     @matcher.advance(edit arena, unit.character)
     @recent.push_back(Place { unit, is_boundary })
     @count += 1
-    while @recent.size > @matcher.reach() { @recent.pop_front() }
+    @settle_before(@count - @matcher.reach(), report)
   }
 
-  if piece is none { @report_endings(report) }
+  if piece is none {
+    @take_endings(report)
+    @settle_before(@count, report)
+  }
 }
 
-// Reports the occurrences that end with the latest unit, which a boundary follows.
-fn Finder.report_endings<E>(self, report: fn(Hit, Str) fails E) {
+// Reports or holds the occurrences that end with the latest unit, which a boundary follows.
+fn Finder.take_endings<E>(edit self, report: fn(Hit, Str) fails E) {
+  var longest: Span? = none
   @matcher.each_ending((length, terms) => {
-    start = @count - length
-    if @place(start).is_boundary { @report_span(Span { start, end: @count, terms }, report) }
-    true
+    span = Span { start: @count - length, end: @count, terms }
+    if @place(span.start).is_boundary {
+      if @reading.longest { longest = span } else { @report_span(span, report) }
+    }
+
+    longest is none
   })
+
+  if longest is some(span) { @sieve.offer(span) }
+}
+
+// No more occurrences can start before this position. So those that did are final, and then the
+// units before it can go.
+fn Finder.settle_before<E>(edit self, position: Int, report: fn(Hit, Str) fails E) {
+  while @sieve.release(position) is some(span) { @report_span(span, report) }
+  while @recent.size > @count - position { @recent.pop_front() }
 }
 
 fn Finder.place(self, position: Int) -> Place { @recent[@recent.size - (@count - position)] }

@@ -13,7 +13,7 @@ fn lines_for(
   piece_size: PieceSize,
   capacity: Size,
 ) -> Text {
-  reading = Reading { loose: flags.loose, words: flags.words }
+  reading = Reading { loose: flags.loose, words: flags.words, longest: flags.longest }
   var found = Finder.new(reading, script.starts_with("\u{feff}"), capacity), lines = ""
   for piece in script.chunks(piece_size).map(piece => some(piece)) + [none] {
     found.feed(edit nodes, piece, (hit, spelling) => {
@@ -41,4 +41,16 @@ test "a finder reports what trying each term at each place would, however the sc
         == model.search_with(flags, Set.of(terms), script)
     },
   )
+}
+
+test "a finder keeps only what the longest term could need, though the script is one line" {
+  with_terms(["a a", "a", "a a b"], (edit nodes) => {
+    var found = Finder.new(Reading { loose: true, words: true, longest: true }, false), lines = 0
+    for _ in 0..1000 {
+      found.feed(edit nodes, "A ".bytes, (_, _) => lines += 1)
+      expect found.recent.size <= 5
+    }
+
+    expect lines == 998
+  })
 }

@@ -433,8 +433,38 @@ test "--words drops what starts or ends inside a word" with scenarios {
   })
 }
 
+test "--longest drops what lies inside a longer occurrence" with scenarios {
+  with_game_terms(() => {
+    expect run_command("g scan --longest", input: "Mana Potion Belt, Potion\nMana Potions Mana")
+      == prints_lines([
+        "1:1\t0\tMana Potion",
+        "1:6\t5\tPotion Belt",
+        "1:19\t18\tPotion",
+        "2:1\t25\tMana Potion",
+        "2:14\t38\tMana",
+      ])
+  })
+}
+
+test "the options work together, in any order" with scenarios {
+  with_game_terms(() => {
+    write_file("act1.txt", "mana potions; MANA POTION\r\nThe Potion belt")
+    arguments = each("--longest --loose --words act1.txt", "--words act1.txt --longest --loose")
+    expect run_command("g scan {arguments}") == prints_lines([
+      "1:1\t0\tMana\tmana",
+      "1:1\t0\tmana\tmana",
+      "1:15\t14\tMana Potion\tMANA POTION",
+      "2:5\t31\tPotion Belt\tPotion belt",
+    ])
+
+    found = "1:1\t3\tAsh\tash\n1:5\t7\tHP\thp\n2:1\t10\tMana\tmana\n2:1\t10\tmana\tmana\n"
+    expect run_command("g scan --words --loose --longest", input: "\u{feff}ash\u{0}hp\nmana")
+      == not_plain(found, 1, 6)
+  })
+}
+
 test "only a scan takes a scan's options, and each just once" with scenarios {
-  option = each("--loose", "--words")
+  option = each("--loose", "--words", "--longest")
   with_game_terms(() => {
     for command in ["create", "add ASH", "remove Ash", "list", "check", "stats"] {
       expect run_command("g {command} {option}")

@@ -217,10 +217,14 @@ fn splits_word(script: [u8], at: Int) -> Bool {
     and [1, 2, 3, 4].any(size => word_character_at(script, at - size) == size)
 }
 
-pub data Flags { loose: Bool, words: Bool }
+pub data Flags { loose: Bool, words: Bool, longest: Bool }
 
 pub fn all_flags() -> List<Flags> {
-  List.filled_by(4, bits => Flags { loose: (bits & 1) != 0, words: (bits & 2) != 0 })
+  List.filled_by(8, bits => Flags {
+    loose: (bits & 1) != 0,
+    words: (bits & 2) != 0,
+    longest: (bits & 4) != 0,
+  })
 }
 
 // What a scan with options should print, by trying each term at each position.
@@ -236,6 +240,10 @@ pub fn search_with(flags: Flags, terms: Set<Text>, script: [u8]) -> Text {
 
   var report = ""
   for (end, start, term) in found.sorted() {
+    is_covered =
+      found.any(((to, from, _)) => from <= start and end <= to and to - from > end - start)
+    if flags.longest and is_covered { continue }
+
     spelling = if flags.loose { "\t{script[start..end].utf8_lossy()}" } else { "" }
     report.add("{position_of(script, start)}\t{term}{spelling}\n")
   }
