@@ -28,6 +28,9 @@ data State {
   // The longest proper ending of its text that matches a beginning of a term, and a whole one.
   fallback: StateId = start,
   shorter_term: StateId? = none,
+
+  // Most states are only ever left by one character, so the first step is kept out of the Map.
+  first_step: (Char, StateId)? = none,
 }
 
 // How many steps a matcher remembers before it starts afresh, so that a long script can't fill the
@@ -43,8 +46,10 @@ pub type Matcher {
   states: List<State> = [State { length: 0, first_spelling: start, spelling_count: 1 }],
   spellings: List<Spelling> = [Spelling { node: root, last: '\u{0}', before: start }],
 
-  // Where each character has led from each state.
-  steps: Map<(StateId, Char), StateId> = Map(),
+  // A step says where a character has led from a state.
+  later_steps: Map<(StateId, Char), StateId> = Map(),
+  step_count: Size = 0,
+  unknown: List<StateId> = [],  // scratch space for `step`
 }
 
 pub fn Matcher.new(is_loose: Bool, capacity: Size) -> Matcher { Matcher { is_loose, capacity } }
@@ -59,7 +64,7 @@ pub fn Matcher.advance(edit self, edit arena: Arena, character: Char?) {
     return
   }
 
-  if @steps.size >= @capacity { @start_afresh(edit arena) }
+  if @step_count >= @capacity { @start_afresh(edit arena) }
   @step(edit arena, valid)
 }
 
@@ -81,32 +86,46 @@ fn Matcher.start_afresh(edit self, edit arena: Arena) {
   for character in text.chars { @step(edit arena, character) }
 
   // A very long term needs many states, and they mustn't be built again for each character.
-  @capacity = max(@capacity, 2 * @steps.size)
+  @capacity = max(@capacity, 2 * @step_count)
 }
 
 fn Matcher.step(edit self, edit arena: Arena, character: Char) {
   form = if @is_loose { characters.loose_form(character) } else { character }
 
   // Go down the fallbacks, as far as a state from which this step is known.
-  var unknown = List<StateId>(), at = @current, reached: StateId = start
+  var at = @current, reached: StateId = start
   loop {
-    if @steps.get((at, form)) is some(known) {
+    if @known_step(at, form) is some(known) {
       reached = known
       break
     }
 
-    unknown.push(at)
+    @unknown.push(at)
     if at == start { break }
     at = @states[at].fallback
   }
 
   // On the way back, each new state falls back to the one that was reached before it.
-  for from in reverse unknown {
+  while @unknown.pop() is some(from) {
     reached = @add_state(edit arena, from, form, fallback: reached) else reached
-    @steps[(from, form)] = reached
+    @remember_step(from, form, reached)
   }
 
   @current = reached
+}
+
+inline fn Matcher.known_step(self, from: StateId, form: Char) -> StateId? {
+  (first_form, reached) = try @states[from].first_step
+  if form == first_form { reached } else { @later_steps.get((from, form)) }
+}
+
+inline fn Matcher.remember_step(edit self, from: StateId, form: Char, reached: StateId) {
+  @step_count += 1
+  if @states[from].first_step is none {
+    @states[from].first_step = (form, reached)
+  } else {
+    @later_steps[(from, form)] = reached
+  }
 }
 
 // Adds the state for another's text and one more character, unless no term begins that way.
@@ -151,6 +170,8 @@ fn each_match<E>(form: Char, is_loose: Bool, visit: fn(Char) fails E) {
 
 // Goes down the letter tree by each of a character's bytes.
 fn descend(edit arena: Arena, from: Entry, character: Char) -> Entry? {
+  if Int(character) < 0x80 { return tree.child(edit arena, from, u8(Int(character))) }
+
   var at = from
   for letter in "{character}".bytes { at = try tree.child(edit arena, at, letter) }
   at

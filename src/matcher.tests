@@ -61,7 +61,8 @@ test "what a matcher remembers doesn't grow with the script" {
     for code in 0x4e00..0x5000 {
       for character in ['a', 'b', Char.of(u32(code)) else panic("it's a Han character")] {
         matcher.advance(edit nodes, character)
-        expect matcher.steps.size <= 22 and matcher.states.size <= 3 and matcher.spellings.size <= 5
+        expect matcher.later_steps.size <= matcher.step_count <= 22
+        expect matcher.states.size <= 3 and matcher.spellings.size <= 5
       }
     }
   })
@@ -72,7 +73,7 @@ test "a term that's longer than the capacity is found, and its states are kept" 
   with_terms([term], (edit nodes) => {
     var matcher = Matcher.new(is_loose: true, capacity: 4)
     for _ in 0..2000 { matcher.advance(edit nodes, 'A') }
-    expect matcher.reach() == 500 and matcher.steps.size < matcher.capacity <= 1002
+    expect matcher.reach() == 500 and matcher.step_count < matcher.capacity <= 1002
 
     matcher.advance(edit nodes, 'B')
     expect matcher.endings() == [(501, term)]
