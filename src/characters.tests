@@ -50,5 +50,8 @@ test "every character is a word character just when the model's is" {
   for code in 0..=0x10ffff {
     character = Char.of(u32(code)) else continue
     expect is_word_character(character) == model.is_word_character(character)
+
+    // The matcher relies on this.
+    expect is_word_character(character) == is_word_character(loose_form(character))
   }
 }

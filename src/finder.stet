@@ -1,7 +1,6 @@
 // Finding terms by a scan's options, in a script that arrives in pieces of any size.
 import cli
 import ./arena { Arena }
-import ./characters
 import ./decoder { Decoder, Unit }
 import ./longest { Sieve, Span }
 import ./matcher { Matcher }
@@ -16,17 +15,13 @@ pub data Reading {
 
 pub Reading is cli.Cli
 
-// A unit of the script, and whether an occurrence may start or end just before it.
-data Place { unit: Unit, is_boundary: Bool }
-
 pub type Finder {
   reading: Reading,
   decoder: Decoder,
   matcher: Matcher,
   sieve: Sieve = Sieve.new(),
-  recent: Deque<Place> = Deque(),  // the units that an occurrence still to be reported may have
-  count: Int = 0,                  // of the units so far
-  is_in_word: Bool = false,        // the latest unit is a word character, and that counts
+  recent: Deque<Unit> = Deque(),  // the units that an occurrence still to be reported may have
+  count: Int = 0,                 // of the units so far
 }
 
 pub fn Finder.new(
@@ -37,7 +32,7 @@ pub fn Finder.new(
   Finder {
     reading,
     decoder: Decoder.new(has_byte_order_mark),
-    matcher: Matcher.new(reading.loose, capacity),
+    matcher: Matcher.new(reading.loose, reading.words, capacity),
   }
 }
 
@@ -46,14 +41,9 @@ pub fn Finder.new(
 pub fn Finder.feed<E>(edit self, edit arena: Arena, piece: [u8]?, report: fn(Hit, Str) fails E) {
   if piece is some(bytes) { @decoder.feed(bytes) } else { @decoder.end() }
   while @decoder.next() is some(unit) {
-    was_in_word = @is_in_word
-    @is_in_word =
-      @reading.words and unit.character is some(valid) and characters.is_word_character(valid)
-    is_boundary = not (was_in_word and @is_in_word)
-    if is_boundary { @take_endings(report) }
-
+    if @matcher.is_boundary_before(unit.character) { @take_endings(report) }
     @matcher.advance(edit arena, unit.character)
-    @recent.push_back(Place { unit, is_boundary })
+    @recent.push_back(unit)
     @count += 1
     @settle_before(@count - @matcher.reach(), report)
   }
@@ -69,10 +59,7 @@ fn Finder.take_endings<E>(edit self, report: fn(Hit, Str) fails E) {
   var longest: Span? = none
   @matcher.each_ending((length, terms) => {
     span = Span { start: @count - length, end: @count, terms }
-    if @place(span.start).is_boundary {
-      if @reading.longest { longest = span } else { @report_span(span, report) }
-    }
-
+    if @reading.longest { longest = span } else { @report_span(span, report) }
     longest is none
   })
 
@@ -86,14 +73,14 @@ fn Finder.settle_before<E>(edit self, position: Int, report: fn(Hit, Str) fails 
   while @recent.size > @count - position { @recent.pop_front() }
 }
 
-fn Finder.place(self, position: Int) -> Place { @recent[@recent.size - (@count - position)] }
+fn Finder.unit(self, position: Int) -> Unit { @recent[@recent.size - (@count - position)] }
 
 fn Finder.report_span<E>(self, span: Span, report: fn(Hit, Str) fails E) {
   var text = ""
   for position in span.start..span.end {
-    text.push_char(@place(position).unit.character else panic("an invalid byte matches nothing"))
+    text.push_char(@unit(position).character else panic("an invalid byte matches nothing"))
   }
 
-  Unit { line, column, offset, .. } = @place(span.start).unit
+  Unit { line, column, offset, .. } = @unit(span.start)
   for term in span.terms.value { report(Hit { term, line, column, offset }, text) }
 }

@@ -39,7 +39,9 @@ pub const usual_capacity = 1 << 16
 
 pub type Matcher {
   is_loose: Bool,
-  capacity: Size = usual_capacity,
+  keeps_to_words: Bool,  // no match begins between two word characters
+  capacity: Size,
+  is_in_word: Bool = false,  // it keeps to words, and the latest character is a word character
 
   // The longest ending of the script so far that matches a beginning of a term.
   current: StateId = start,
@@ -52,7 +54,14 @@ pub type Matcher {
   unknown: List<StateId> = [],  // scratch space for `step`
 }
 
-pub fn Matcher.new(is_loose: Bool, capacity: Size) -> Matcher { Matcher { is_loose, capacity } }
+pub fn Matcher.new(is_loose: Bool, keeps_to_words: Bool, capacity: Size) -> Matcher {
+  Matcher { is_loose, keeps_to_words, capacity }
+}
+
+// Whether a match may begin or end between the script so far and this.
+pub fn Matcher.is_boundary_before(self, next: Char?) -> Bool {
+  not (@is_in_word and next is some(character) and characters.is_word_character(character))
+}
 
 // How many of the script's latest characters may be part of an occurrence, now or later.
 pub fn Matcher.reach(self) -> Size { @states[@current].length }
@@ -61,6 +70,7 @@ pub fn Matcher.reach(self) -> Size { @states[@current].length }
 pub fn Matcher.advance(edit self, edit arena: Arena, character: Char?) {
   valid = character else {
     @current = start
+    @is_in_word = false
     return
   }
 
@@ -82,8 +92,10 @@ pub fn Matcher.each_ending<E>(self, visit: fn(Size, Terms) -> Bool fails E) {
 // Forgets all the states but those that the current one needs.
 fn Matcher.start_afresh(edit self, edit arena: Arena) {
   text = @spell(@states[@current].first_spelling)
-  self = Matcher.new(@is_loose, @capacity)
+  is_in_word = @is_in_word
+  self = Matcher.new(@is_loose, @keeps_to_words, @capacity)
   for character in text.chars { @step(edit arena, character) }
+  @is_in_word = is_in_word
 
   // A very long term needs many states, and they mustn't be built again for each character.
   @capacity = max(@capacity, 2 * @step_count)
@@ -92,9 +104,14 @@ fn Matcher.start_afresh(edit self, edit arena: Arena) {
 fn Matcher.step(edit self, edit arena: Arena, character: Char) {
   form = if @is_loose { characters.loose_form(character) } else { character }
 
+  // Characters that match are all word characters, or none is. So from any state but the start,
+  // this is the same each time that a step is taken, and the step can be remembered.
+  may_begin = @is_boundary_before(character)
+  @is_in_word = @keeps_to_words and characters.is_word_character(character)
+
   // Go down the fallbacks, as far as a state from which this step is known.
   var at = @current, reached: StateId = start
-  loop {
+  while at != start or may_begin {
     if @known_step(at, form) is some(known) {
       reached = known
       break

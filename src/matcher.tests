@@ -32,9 +32,10 @@ test "after each character, a matcher has the terms that end there, however litt
   capacity: u8,
 ) {
   is_loose = each(false, true)
+  keeps_to_words = each(false, true)
   terms = Set.of(phrases.map(phrase => palette.spell(phrase))).keys().sorted()
   with_terms(terms, (edit nodes) => {
-    var matcher = Matcher.new(is_loose, capacity), script = "", starts = List<Int>()
+    var matcher = Matcher.new(is_loose, keeps_to_words, capacity), script = "", starts = List<Int>()
     for character in (others + phrases).map(phrase => palette.spell(phrase)).join("").chars {
       starts.push(script.size)
       script.push_char(character)
@@ -42,9 +43,10 @@ test "after each character, a matcher has the terms that end there, however litt
 
       var expected = List<(Int, Text)>()
       for length in reverse 1..=min(starts.size, 5) {
+        from = starts[starts.size - length]
+        if keeps_to_words and model.splits_word(script, from) { continue }
         for term in terms {
-          if model.end_of_match(term, script, starts[starts.size - length], is_loose)
-              == script.size {
+          if model.end_of_match(term, script, from, is_loose) == script.size {
             expected.push((length, term))
           }
         }
@@ -57,7 +59,7 @@ test "after each character, a matcher has the terms that end there, however litt
 
 test "what a matcher remembers doesn't grow with the script" {
   with_terms(["ab", "AB"], (edit nodes) => {
-    var matcher = Matcher.new(is_loose: true, capacity: 20)
+    var matcher = Matcher.new(is_loose: true, keeps_to_words: false, capacity: 20)
     for code in 0x4e00..0x5000 {
       for character in ['a', 'b', Char.of(u32(code)) else panic("it's a Han character")] {
         matcher.advance(edit nodes, character)
@@ -71,7 +73,7 @@ test "what a matcher remembers doesn't grow with the script" {
 test "a term that's longer than the capacity is found, and its states are kept" {
   term = "a".repeat(500) + "b"
   with_terms([term], (edit nodes) => {
-    var matcher = Matcher.new(is_loose: true, capacity: 4)
+    var matcher = Matcher.new(is_loose: true, keeps_to_words: false, capacity: 4)
     for _ in 0..2000 { matcher.advance(edit nodes, 'A') }
     expect matcher.reach() == 500 and matcher.step_count < matcher.capacity <= 1002
 

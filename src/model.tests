@@ -212,7 +212,7 @@ fn word_character_at(script: [u8], at: Int) -> Int? {
   if is_word_character(character) { size } else { none }
 }
 
-fn splits_word(script: [u8], at: Int) -> Bool {
+pub fn splits_word(script: [u8], at: Int) -> Bool {
   word_character_at(script, at) is not none
     and [1, 2, 3, 4].any(size => word_character_at(script, at - size) == size)
 }
