@@ -4,7 +4,7 @@ import server/scenarios {
   start_command, wait, write_file,
 }
 import shlex
-import ./model { OddWord, WideWord, Word }
+import ./model { Flags, OddWord, Palette, Passage, Phrase, WideWord, Word }
 
 // Runs a test's commands on a machine that has an empty glossary in the folder g.
 fn with_glossary(scene: fn()) {
@@ -284,12 +284,17 @@ fn script_from(pieces: [Piece], known: [Text]) -> List<u8> {
   })
 }
 
-fn expected_scan(terms: Set<Text>, script: [u8]) -> CommandResult {
+fn expected_scan(terms: Set<Text>, script: [u8], flags: Flags? = none) -> CommandResult {
   if script.starts_with([0xff, 0xfe]) or script.starts_with([0xfe, 0xff]) {
     return refused(2, "the script is in UTF-16, so convert it to UTF-8")
   }
 
-  found = model.search(terms, script)
+  found = if flags is some(given) {
+    model.search_with(given, terms, script)
+  } else {
+    model.search(terms, script)
+  }
+
   (line, offset) = model.first_flaw(script) else return prints(found)
   not_plain(found, line, offset)
 }
@@ -330,8 +335,8 @@ test "after any edits, a scan of any bytes prints what a search for each term wo
 }
 
 // The program gets each piece in a read of its own.
-fn scan_in_pieces(script: [u8], piece_size: Int) -> CommandResult {
-  scan = start_command("g scan")
+fn scan_in_pieces(script: [u8], piece_size: Int, options: Str = "") -> CommandResult {
+  scan = start_command("g scan {options}")
   for piece in script.chunks(piece_size) {
     scan.type_bytes(piece)
     wait(1s)
@@ -478,6 +483,84 @@ test "only a scan takes a scan's options, and each just once" with scenarios {
   })
 }
 
+fn Flags.arguments(self) -> Text {
+  named = [(@loose, "--loose"), (@words, "--words"), (@longest, "--longest")]
+  named.filter(((is_given, _)) => is_given).map(((_, name)) => name).join(" ")
+}
+
+type Phrases = List<Phrase> where 1 <= it.size <= 8
+type Passages = List<Passage> where it.size <= 16
+
+test "with any options, a scan sees each edit, and prints what trying each term everywhere would" (
+  palette: Palette,
+  phrases: Phrases,
+  passages: Passages,
+  flags: Flags,
+  piece_size: PieceSize,
+) with scenarios {
+  set_time_limit(120s)
+  known = phrases.map(phrase => palette.spell(phrase))
+  script = palette.script(passages, known)
+  with_glossary(() => {
+    var terms = Set<Text>()
+    for term in known {
+      add_as_before(term)
+      terms.add(term)
+      expect run_command("g scan {flags.arguments()}", input: script)
+        == expected_scan(terms, script, flags)
+    }
+
+    // No command line can hold a NUL.
+    if not known[0].has(0) {
+      expect run_command("g remove {shlex.quote(known[0])}").exit_code == 0
+      _ = terms.swap_remove(known[0])
+    }
+
+    expect scan_in_pieces(script, piece_size, flags.arguments())
+      == expected_scan(terms, script, flags)
+  })
+}
+
+test "with any options, a line's occurrences are printed by the time that it ends" with scenarios {
+  flags = each(model.all_flags())
+  with_game_terms(() => {
+    scan = start_command("g scan {flags.arguments()}")
+    scan.type_bytes("Mana\n")
+    wait(1s)
+    expect scan.stdout().starts_with("1:1\t0\tMana")
+
+    scan.close_input()
+    expect scan.wait_for_exit(1m) == 0
+  })
+}
+
+test "a scan that meets a damaged page prints no line that the whole scan wouldn't" with scenarios {
+  set_time_limit(120s)
+  flags = each(model.all_flags())
+  page = each(2, 3)
+
+  // Each of the last two pages is first needed while shorter terms inside this one await their
+  // fate.
+  long = "Mana Ash {"x".repeat(220)}"
+  script = "Ash\n{long} Ash"
+  with_glossary(() => {
+    expect run_command("g add Ash Mana '{long}'").exit_code == 0
+    whole = run_command("g scan {flags.arguments()}", input: script)
+    expect whole == expected_scan(Set.of(["Ash", "Mana", long]), script, flags)
+
+    var bytes = read_file_bytes("g/glossary.pages") else panic("it was just created")
+    bytes[page * 4096] ^= 1
+    write_file("g/glossary.pages", bytes)
+    stopped = run_command("g scan {flags.arguments()}", input: script)
+    expect stopped == CommandResult {
+      ..refused(1, "the glossary is damaged: page {page} fails its checksum"),
+      stdout: whole.stdout.lines()[..if flags.longest { 1 } else { 3 }]
+        .map(line => "{line}\n")
+        .join(""),
+    }
+  })
+}
+
 test "a damaged page stops each command that needs it" (position: u16, bit: u8) with scenarios {
   with_glossary(() => {
     expect run_command("g add he she").exit_code == 0
@@ -566,6 +649,14 @@ test "an edit and any other command at once act as if one ran after the other" w
   set_time_limit(120s)
   commands: List<Text> = ["g add he heroically", "g remove he hers", "g scan script", "g check"]
   with_full_pages(() => check_concurrent(each(commands), each(commands), reads: reads))
+}
+
+test "a scan with options sees all of an edit that runs beside it, or none" with scenarios {
+  set_time_limit(120s)
+  edit_command = each("g add HE Ushers heroically", "g remove she hers")
+  with_full_pages(
+    () => check_concurrent(edit_command, "g scan script --loose --longest", reads: reads)
+  )
 }
 
 test "two creations at once make one glossary" with scenarios {
