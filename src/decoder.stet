@@ -9,20 +9,29 @@ pub data Unit { character: Char?, line: Int, column: Int, offset: Int }
 pub type Decoder {
   buffer: List<u8> = [],
   used: Size = 0,  // how much of the buffer has been handed out
-  has_ended: Bool = false,
-  offset: Int = 0,
+  pub readonly has_ended: Bool = false,
+  pub readonly offset: Int = 0,  // of the next unit
   line: Int = 1,
   column: Int,  // of the latest character
+
+  pub readonly script: ProofOnly<List<u8>> = proof_only([]),  // all that it has been fed
 }
+  claim @used <= @buffer.size and 0 <= @offset <= @script.size
+  claim @buffer[@used..] == @script[@offset..]
+  claim @line == 1 + @script[..@offset].count(byte => byte == '\n')
 
 // A byte-order mark is a character like any other, but editors don't give it a column.
 pub fn Decoder.new(has_byte_order_mark: Bool) -> Decoder {
+  claim result.script.is_empty() and not result.has_ended
+
   Decoder { column: if has_byte_order_mark { -1 } else { 0 } }
 }
 
 pub fn Decoder.feed(edit self, piece: [u8]) {
   require not @has_ended
+  claim @script == old @script + piece and @offset == old @offset
 
+  @script = proof_only(@script + piece)
   @buffer.remove_range(0, @used)
   @used = 0
   @buffer.extend(piece)
@@ -33,6 +42,25 @@ pub fn Decoder.end(edit self) { @has_ended = true }
 
 // Returns none once the next unit, if there is one, depends on bytes that haven't arrived.
 pub fn Decoder.next(edit self) -> Unit? {
+  claim @script == old @script
+  claim if result is none {
+    @offset == old @offset and @script.size - @offset < if @has_ended { 1 } else { 4 }
+  }
+
+  // Whatever bytes are still to come, the unit is the whole script's next one.
+  claim if result is some(unit) {
+    unit.offset == old @offset
+      and unit.offset < @script.size
+      and unit.line == 1 + @script[..unit.offset].count(byte => byte == '\n')
+      and @offset
+        == unit.offset + (if unit.character is none { 1 } else { utf8_width(@script[unit.offset]) })
+      and every more: List<u8> {
+        if more.is_empty() or not @has_ended {
+          (unit.character is not none) == utf8_whole(@script + more, unit.offset)
+        }
+      }
+  }
+
   rest = @buffer[@used..]
   first = try rest.first()
   decoded = rest.decode_char(0)
