@@ -49,7 +49,8 @@
 - An option that's given twice is refused, so an edit takes one `--from`.
 - Adding a term that's there, or removing one that isn't, is counted in the summary and succeeds.
 - A scan lists occurrences in the order that they end, and the longest first where they end together.
-  Terms that match the same text are in the order of their bytes. It succeeds whether or not it finds any.
+  Terms that match the same text are in the order of their bytes. It succeeds whether or not it finds
+  any.
 - A position is where an occurrence starts. Lines and columns count from 1, and offsets from 0. Only
   LF ends a line. A column counts code points, apart from a byte-order mark at the script's start. An
   older glossary's term that begins with that mark is in column 1. A byte that isn't valid UTF-8 has a

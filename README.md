@@ -22,7 +22,7 @@ Build it with `stet build -o glossary`. Each command begins with the glossary's 
 |-|-|
 | `create` | Makes an empty glossary |
 | `add TERM...`, `remove TERM...` | One commit. `--from FILE` also takes a term from each line, and `-` is standard input |
-| `scan [SCRIPT]` | Prints `LINE:COLUMN`, the byte offset and the term, with tabs between |
+| `scan [SCRIPT]` | Prints `LINE:COLUMN`, the byte offset and the term, with tabs between. It takes `--loose`, `--words` and `--longest` |
 | `list` | Prints every term |
 | `check` | Verifies every page and every link |
 | `stats` | Prints the numbers of terms, nodes, free slots and pages |
@@ -34,7 +34,8 @@ or none, and it's safe to run again.
 `add` refuses a term that's blank, or has a NUL or a byte-order mark in it. In a file, marks at the
 start of a line are dropped first, and blank lines are skipped. An older glossary may have such terms,
 and scans still find them. To remove one that's blank or begins with a mark, name it on the command
-line, where `remove` takes it as typed. One with a NUL has to be in a file.
+line, where `remove` takes it as typed. One with a NUL has to be in a file. So one that begins with a
+mark and also has a NUL can't be removed, and the other terms have to be loaded into a new glossary.
 
 A script has to be plain UTF-8, which is valid UTF-8 with no NUL byte. If it isn't, the scan still
 prints all that it finds. It then exits with 2, and says where the first NUL or invalid byte is:
@@ -50,10 +51,62 @@ move a copy of the backup into its place. Don't copy over the files of a glossar
 To feed one command's output to an edit, use `--from -`. With `xargs`, the two can wait for each
 other for ever.
 
+## Finding terms as a translator reads them
+`scan` has three options, which work alone or together, on any glossary.
+
+| Option | What it does |
+|-|-|
+| `--loose` | Ignores case, takes ’ for ', and takes U+00A0 and U+202F for a space. Each line gains a fourth field, with the script's spelling |
+| `--words` | Drops an occurrence that starts or ends between two letters, combining marks or decimal digits |
+| `--longest` | Drops an occurrence that lies wholly inside a longer one that the other options keep |
+
+    $ ./glossary game create
+    $ ./glossary game add Ash Art Mana "Mana Potion" "King's Road"
+    terms added 5, already there 0, nodes made 27, links redirected 0
+    $ echo "Ashley, give Arthur a mana potion on the King’s Road" > act1.txt
+    $ ./glossary game scan --loose act1.txt
+    1:1	0	Ash	Ash
+    1:14	13	Art	Art
+    1:23	22	Mana	mana
+    1:23	22	Mana Potion	mana potion
+    1:42	41	King's Road	King’s Road
+    $ ./glossary game scan --loose --words act1.txt
+    1:23	22	Mana	mana
+    1:23	22	Mana Potion	mana potion
+    1:42	41	King's Road	King’s Road
+    $ ./glossary game scan --loose --words --longest act1.txt
+    1:23	22	Mana Potion	mana potion
+    1:42	41	King's Road	King’s Road
+
+**The limits of these rules,** which use Unicode 17:
+- `--loose` matches one character with one, by simple case folding. So ß matches ẞ but not SS, and
+  the Turkish İ and ı match only themselves. Accents count, and text isn't normalized, so é doesn't
+  match e with a combining accent. Other quotes, dashes and spaces match only themselves, and two
+  spaces don't match one.
+- If a term has a tab in it, so does the fourth field, and the line has more than three tabs.
+- `--words` knows no grammar. It finds Ash in "Ash's", "Ash-tree" and "x_Ash", and doesn't find Potion
+  in "Potions". A soft hyphen or a zero-width joiner ends a word too.
+- Spaces don't show where words end in Han, Hiragana, Katakana, Hangul, Thai, Lao, Khmer or Myanmar. So
+  `--words` drops nothing for touching those, ー, or U+FE00 to U+FE0F: 魔法 is found in 魔法使い, and HP
+  in HPが. But the halfwidth ｰ, ﾞ and ﾟ, the combining voicing marks and the variation selectors from
+  U+E0100 are word characters, so HP isn't found in ﾕｰｻﾞｰHP.
+- `--longest` keeps occurrences that only partly overlap, and all the terms that match the same text.
+
 ## Size and speed
 It's meant to serve a million terms. With one to three words each, those take about 200 MB. On a small
 virtual machine, loading them took 10 to 30 s, a commit of 2,000 more took under a second, and a scan
 read about 1 MB a second.
+
+With options, against a million terms, a one-line script takes about 0.05 s. A script of 10 MB that
+was made of nothing but terms and their words took this long, on a faster machine than the one above:
+
+| No option | `--words` | `--longest` | `--loose` | All three |
+|-|-|-|-|-|
+| 3.4 s | 3.9 s | 3.6 s | 16 s | 8 s |
+
+`--loose` has to follow each of the glossary's spellings of a text. When it had every word in three
+cases, the last two took 43 s and 19 s. The options used under 20 MB beside the page cache. That
+depends on the glossary's longest term and its spellings, and doesn't grow with the script or its lines.
 
 An edit's cost depends on how many nodes end with the part of the term that was already there. Most
 take milliseconds, but a term such as "e" affects so many that it takes seconds. That adds up if many
@@ -64,7 +117,7 @@ terms, which is longer than loading them all afresh.
 works, but is about ten times slower.
 
 ## What's proved, and what's only tested
-**Proved of edits and scans,** for every glossary, term and script, on the code that runs:
+**Proved of edits, and of scans with no option,** for every glossary, term and script, on the code that runs:
 - A scan finds exactly the occurrences that a search for each term would, with the right text and
   byte offset, each once and in order, however the script is cut into pieces.
 - After an add or a remove, every fallback link points to the longest valid ending. The reverse
@@ -84,6 +137,14 @@ works, but is about ten times slower.
   only tested.
 - They're about bytes, so a term isn't found where a script spells it with other bytes. Reading the
   terms and the script, counting lines and columns, and printing each occurrence are only tested.
+
+**Proved of a scan's options**
+- However a script is cut into pieces, it's split at the same places into characters and invalid
+  bytes, each with the right line and offset. Which character each is, and its column, are only tested.
+- Of the occurrences that it's given, `--longest` lets through just those that lie inside no longer
+  one, each once and in order. That they're given in order, and none too late, is checked on every call.
+- Finding the occurrences, the rules of `--loose` and `--words`, picking the longest of those that
+  end together, and printing them are only tested.
 
 **Proved of a script's encoding**
 - The check finds no flaw just when the bytes that it's given are valid UTF-8 with no NUL, however
@@ -118,12 +179,17 @@ no journal is copied to the page file, without its check. The checks themselves 
 - The whole program agrees with a slow model: on generated edits and scripts, including invalid
   UTF-8, and on a million terms. So do the links of all 16,384 glossaries whose terms have up to
   three letters, each an a or a b.
+- With each mix of options, a scan prints what trying every term at every place would: on generated
+  terms and scripts that arrive in pieces, after edits, and on a million terms. It writes nothing,
+  its memory doesn't grow, and a damaged page makes it print no wrong line.
 
 ## The code
 From the bottom up, in src/: `page` (checksums), `journal` (commit and recovery), `pager` (cache and
 locks), `node` and `arena` (slots and the free list), `tree` (children), `walks` (reverse links),
 `links` (fallback repair), then `edits`, `scan` and `audit`, `encoding` (checking a script),
-`term_text` (reading and refusing terms), and `main`. NOTES.md has the rules and the open questions.
+`term_text` (reading and refusing terms), and `main`. A scan with options goes through `finder` in
+place of `scan`. That joins `decoder` (splitting a script), `matcher` (finding terms, by the rules in
+`characters`) and `longest`. NOTES.md has the rules and the open questions.
 
 For the proofs, start with `proved` and the claims on `edits.add` and `edits.remove`. They use the
 words of `rules`, about the copy of the nodes in `mirror`, and the lemmas are in src/proofs/. None of
