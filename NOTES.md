@@ -1,10 +1,9 @@
 # Notes
 
 ## Open questions about the spec
-- **Should `--words` make exceptions of a few more characters of Japanese text?** The halfwidth ｰ, ﾞ
-  and ﾟ (U+FF70, U+FF9E, U+FF9F), the combining voicing marks (U+3099, U+309A) and the ideographic
-  variation selectors (U+E0100 to U+E01EF) are letters or marks of no one script. So they're word
-  characters, as the rule was given, and HP is found in ユーザーHP but not in ﾕｰｻﾞｰHP.
+- **Is it right that `add` now refuses a term with a tab on the command line?** The ticket for exports
+  only speaks of files. But `--from` would read such a term's line in `list` as another term, against
+  rule 9, so it's refused. To allow it again, rule 9 would need an exception.
 
 ## Rules that must always hold
 1. A scan with no option finds exactly the occurrences that a search for each term would, overlaps
@@ -24,6 +23,9 @@
     term at every place by their rules would give, each once and in order, however the script arrives
     in pieces. If it meets a damaged page, it has printed no line that the whole scan wouldn't.
 11. A scan writes nothing to the folder, and its memory doesn't grow with the script.
+12. An export that isn't refused makes the same edit, with the same summary, as a file of its first
+    column alone.
+13. A file of terms with no tab in it is read exactly as it was before exports were taken.
 
 ## Other rules that a user would notice
 - A plain scan matches exact bytes, even inside a word. Case, accents and Unicode normalization all
@@ -32,20 +34,23 @@
   U+00A0 and U+202F. Each line gains the script's spelling, and positions are the script's own.
 - `--words` drops an occurrence that starts or ends between two word characters of the script. Those
   are letters, marks and decimal digits, apart from Han, Hiragana, Katakana, Hangul, Thai, Lao, Khmer,
-  Myanmar, U+30FC and U+FE00 to U+FE0F.
+  Myanmar, U+3099, U+309A, U+30FC, U+FF70, U+FF9E, U+FF9F, U+FE00 to U+FE0F and U+E0100 to U+E01EF.
 - `--longest` drops an occurrence that lies wholly inside a longer one that the other options keep.
 - A byte that isn't valid UTF-8 matches nothing, not even U+FFFD, and isn't a word character.
 - With any of those options, a line may wait for more of the script: for the next character, and with
   `--longest` until no longer term could cover it. None waits past the end of its line.
 - A term is non-empty UTF-8 text with no line break, so no occurrence spans two lines.
-- In a file of terms, CR LF and all the byte-order marks at a line's start are dropped. A line that's
-  then blank is skipped. Blank means only Unicode white space, U+200B to U+200D, U+2060 and U+FEFF.
-  Spaces around a term are part of it.
+- In a file of terms, a line's term is what comes before its first tab. CR LF and all the byte-order
+  marks at a line's start are dropped. A line whose term is then blank is skipped. Blank means only
+  Unicode white space, U+200B to U+200D, U+2060 and U+FEFF. Spaces around a term are part of it.
+- A line that isn't UTF-8, or has a carriage return inside it, refuses the edit, whichever column that's
+  in, and even if the first is blank. But a blank line with no tab is skipped even if it has a carriage
+  return, by rule 13. A NUL or a byte-order mark after the tab does no harm.
 - One bad term refuses the whole edit. The first is named, and the command line comes before the file.
-- If an older glossary has a term that's blank or begins with a mark, `list | remove --from -` leaves
-  it. A line with a leading mark names the term without that mark.
-- An older term that begins with a mark and also has a NUL can't be removed, since a file's line loses
-  the mark and a command line can't hold the NUL. Load the other terms into a new glossary.
+- If an older glossary has a term that's blank, begins with a mark or has a tab, `list | remove --from -`
+  leaves it. Its line names the term without that mark, and only as far as the tab.
+- An older term with a NUL can't be removed if it also begins with a mark or has a tab, since no line of
+  a file names it and a command line can't hold the NUL. Load the other terms into a new glossary.
 - An option that's given twice is refused, so an edit takes one `--from`.
 - Adding a term that's there, or removing one that isn't, is counted in the summary and succeeds.
 - A scan lists occurrences in the order that they end, and the longest first where they end together.
