@@ -87,9 +87,9 @@ other for ever.
 - `--words` knows no grammar. It finds Ash in "Ash's", "Ash-tree" and "x_Ash", and doesn't find Potion
   in "Potions". A soft hyphen or a zero-width joiner ends a word too.
 - Spaces don't show where words end in Han, Hiragana, Katakana, Hangul, Thai, Lao, Khmer or Myanmar. So
-  `--words` drops nothing for touching those, ー, or U+FE00 to U+FE0F: 魔法 is found in 魔法使い, and HP
-  in HPが. But the halfwidth ｰ, ﾞ and ﾟ, the combining voicing marks and the variation selectors from
-  U+E0100 are word characters, so HP isn't found in ﾕｰｻﾞｰHP.
+  `--words` drops nothing for touching those: 魔法 is found in 魔法使い, and HP in HPが. The same goes
+  for ー, the halfwidth ｰ, ﾞ and ﾟ, the combining voicing marks U+3099 and U+309A, and the variation
+  selectors U+FE00 to U+FE0F and U+E0100 to U+E01EF. So HP is found in ﾕｰｻﾞｰHP.
 - `--longest` keeps occurrences that only partly overlap, and all the terms that match the same text.
 
 ## Size and speed

@@ -35,13 +35,14 @@ pub fn is_word_character(character: Char) -> Bool {
   is_letter_mark_or_digit = unicode.is_letter(character)
     or unicode.is_digit(character)
     or unicode.category(character) is :nonspacing_mark | :spacing_mark | :enclosing_mark
-  is_variation_selector = character is '\u{fe00}'..='\u{fe0f}'
+  is_variation_selector = character is '\u{fe00}'..='\u{fe0f}' | '\u{e0100}'..='\u{e01ef}'
   is_letter_mark_or_digit and not is_variation_selector and not is_unspaced(character)
 }
 
-// Spaces don't show where words end in these scripts. Both kana share ー, so it belongs to neither.
+// Spaces don't show where words end in these scripts. Both kana share the marks that lengthen or
+// voice a sound, so those belong to neither.
 fn is_unspaced(character: Char) -> Bool {
-  character == 'ー'
+  character is 'ー' | 'ｰ' | 'ﾞ' | 'ﾟ' | '\u{3099}' | '\u{309a}'
     or unicode.script(character) is :han | :hiragana | :katakana | :hangul | :thai | :lao | :khmer
       | :myanmar
 }

@@ -34,14 +34,14 @@ test "each character is among the spellings of its loose form, which have no oth
 }
 
 test "letters, marks and decimal digits of any kind are word characters" {
-  for character in "aZßǅʰאकЖ𐐀ㄅ7٣７\u{301}\u{93f}\u{20dd}\u{e0100}ｰ".chars {
+  for character in "aZßǅʰאकЖ𐐀ㄅ7٣７\u{301}\u{93f}\u{20dd}\u{180b}〱".chars {
     expect is_word_character(character)
   }
 }
 
 test "other characters aren't, and nor are those of scripts without spaces" {
-  others = " _'’-+²Ⅷ½⚔\u{0}\u{ad}\u{200d}\u{feff}\u{fffd}\u{fe00}\u{fe0f}"
-  unspaced = "魔々𠮷がユﾕー를ᄀก\u{e31}๑ກកကြ"
+  others = " _'’-+²Ⅷ½⚔\u{0}\u{ad}\u{200d}\u{feff}\u{fffd}\u{fe00}\u{fe0f}\u{e0100}\u{e01ef}"
+  unspaced = "魔々𠮷がユﾕーｰﾞﾟ\u{3099}\u{309a}를ᄀก\u{e31}๑ກកကြ"
   for character in (others + unspaced).chars { expect not is_word_character(character) }
 }
 

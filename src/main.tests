@@ -438,6 +438,22 @@ test "--words drops what starts or ends inside a word" with scenarios {
   })
 }
 
+test "--words finds a term after halfwidth kana, a voicing mark or a variation selector"
+    with scenarios {
+  with_glossary(() => {
+    expect run_command("g add HP 'Mana Potion'").exit_code == 0
+    script = "ﾕｰｻﾞｰHP ｶﾞHP ﾊﾟHP\nか\u{3099}HP 葛\u{e0100}HP e\u{301}HP\nElixir, Mana Potion\n"
+    expect run_command("g scan --words", input: script) == prints_lines([
+      "1:6\t15\tHP",
+      "1:11\t24\tHP",
+      "1:16\t33\tHP",
+      "2:3\t42\tHP",
+      "2:8\t52\tHP",
+      "3:9\t69\tMana Potion",
+    ])
+  })
+}
+
 test "--longest drops what lies inside a longer occurrence" with scenarios {
   with_game_terms(() => {
     expect run_command("g scan --longest", input: "Mana Potion Belt, Potion\nMana Potions Mana")

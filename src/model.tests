@@ -202,7 +202,9 @@ pub fn is_word_character(character: Char) -> Bool {
   category = unicode.category(character).label
   unspaced = ["Hani", "Hira", "Kana", "Hang", "Thai", "Laoo", "Khmr", "Mymr"]
   if unspaced.has(unicode.script(character).label) { return false }
-  if Int(character) == 0x30fc or 0xfe00 <= Int(character) <= 0xfe0f { return false }
+  code = Int(character)
+  if [0x30fc, 0xff70, 0xff9e, 0xff9f, 0x3099, 0x309a].has(code) { return false }
+  if 0xfe00 <= code <= 0xfe0f or 0xe0100 <= code <= 0xe01ef { return false }
   category.starts_with("L") or category.starts_with("M") or category == "Nd"
 }
 
