@@ -129,6 +129,15 @@ test "add refuses a term that nobody meant, and names the first" with scenarios 
   })
 }
 
+test "add refuses a term with a tab, which no line of a file could name" with scenarios {
+  with_glossary(() => {
+    expect run_command("g add Ether 'Mana\tPotion'") == refused(2, "term 2 has a tab")
+    expect run_command("g add 'Ether\t'") == refused(2, "term 1 has a tab")
+    expect run_command("g add '\t'") == refused(2, "term 1 is blank")
+    expect run_command("g list") == prints("")
+  })
+}
+
 // The outcome is of adding "ok" and the word, if there is one. A refusal calls the word by `name`.
 fn expect_add(outcome: CommandResult, word: OddWord?, name: Str) {
   if word is some(given) and not given.can_be_added() {

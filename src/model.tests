@@ -65,7 +65,7 @@ pub table OddLetter | text: Str  | is_blank: Bool | is_refused: Bool {
   magic             | "魔"       | false          | false
   delete            | "\u{7f}"   | false          | false
   space             | " "        | true           | false
-  tab               | "\t"       | true           | false
+  tab               | "\t"       | true           | true
   wide_space        | "\u{3000}" | true           | false
   zero_width_space  | "\u{200b}" | true           | false
   line_separator    | "\u{2028}" | true           | false

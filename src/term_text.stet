@@ -21,6 +21,7 @@ pub fn reason_not_to_add(term: Str) -> Str? {
   if term.has(0) { return "has a NUL byte" }
   if term.contains(byte_order_mark) { return "has a byte-order mark" }
   if term.is_blank() { return "is blank" }
+  if term.has('\t') { return "has a tab" }
   none
 }
 
