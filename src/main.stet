@@ -66,7 +66,7 @@ type Command =
   | stats                                   // print the glossary's size
 
 data TermFile {
-  // also take a term from each line of this file
+  // also take a term from each line of this file, up to its first tab
   file: cli.FileOrDash?,
 }
 
@@ -113,9 +113,12 @@ fn gather_terms(named: [Text], more: TermFile, reason_to_refuse: fn(Str) -> Str?
   io.reader_or_stdin(file.path()).each_line(line => {
     line_number += 1
     whole = line.utf8() else fail BadInput { problem: "line {line_number} isn't UTF-8" }
+    if term_text.has_stray_return(whole) {
+      fail BadInput { problem: "line {line_number} has a carriage return inside it" }
+    }
+
     text = term_text.in_line(whole) else return
-    term = Term.of(text)
-      else fail BadInput { problem: "line {line_number} has a carriage return inside it" }
+    term = Term(text)
     if reason_to_refuse(term) is some(reason) {
       fail BadInput { problem: "line {line_number} {reason}" }
     }

@@ -99,6 +99,56 @@ test "a file names the terms that a person sees in it, however its lines were sa
   })
 }
 
+test "a spreadsheet's export gives the terms in its first column" with scenarios {
+  with_glossary(() => {
+    write_file(
+      "export.tsv",
+      "\u{feff}Mana Potion\tPotion de mana\titem\r\nElixir\tÉlixir\r\n\t\t\r\n \tsee above\r\nHP\r\nElixir\tPanacée\r\n",
+    )
+    expect run_command("g add --from export.tsv")
+      == prints("terms added 3, already there 1, nodes made 19, links redirected 0\n")
+    expect run_command("g add --from -", input: "Ether \tx\u{0}\u{feff}\n\"Ash\"\t\n")
+      == prints("terms added 2, already there 0, nodes made 10, links redirected 0\n")
+    expect run_command("g add --from -", input: "Tonic\tTonique\n\tnote\rRune\tRune\n")
+      == refused(2, "line 2 has a carriage return inside it")
+    expect run_command("g add --from -", input: "Rune\tRune\n\tnote\nRe\u{0}lic\tRelique\n")
+      == refused(2, "line 3 has a NUL byte")
+    expect run_command("g list") == prints("\"Ash\"\nElixir\nEther \nHP\nMana Potion\n")
+
+    expect run_command(
+      "g remove --from -",
+      input: "Elixir\tanything\nPotion de mana\tMana Potion\n",
+    ) == prints("terms removed 1, not there 1, nodes freed 5, links redirected 0\n")
+    expect run_command("g scan", input: "Elixir, Mana Potion\n") == prints("1:9\t8\tMana Potion\n")
+  })
+}
+
+test "a carriage return or an invalid byte refuses an export, whichever column it's in"
+    with scenarios {
+  command = "g {each("add", "remove")} --from -"
+  with_glossary(() => {
+    expect run_command("g add Ash").exit_code == 0
+    for row in ["a\r\tb", "a\tb\rc", "a\tb\r\r", "\r\tb", "\t\r\t", "a\u{0}\t\rb"] {
+      expect run_command(command, input: "Ash\tFrêne\nHP\tPV\n\t\n{row}\n")
+        == refused(2, "line 4 has a carriage return inside it")
+    }
+
+    for start in ["a\t", "\t", " \tb\t"] {
+      expect run_command(command, input: concat(["Ash\tFrêne\nHP\tPV\n\t\n", start, [0xe9]]))
+        == refused(2, "line 4 isn't UTF-8")
+    }
+
+    expect run_command("g list") == prints("Ash\n")
+  })
+}
+
+test "a blank line with no tab is skipped, even if it has a carriage return" with scenarios {
+  with_glossary(() => {
+    expect run_command("g add --from -", input: "Ash\n\r\r\n\u{feff} \r \n\r")
+      == prints("terms added 1, already there 0, nodes made 3, links redirected 0\n")
+  })
+}
+
 test "one bad term refuses the whole edit" with scenarios {
   with_glossary(() => {
     expect run_command("g add") == refused(2, "name some terms, or a file with --from")
@@ -170,7 +220,12 @@ test "add takes just the terms that it should, and each reads back from the list
       expect_add(run_command("g add ok {shlex.quote(word.text())}"), word, "term 2")
     }
 
-    in_line = if word.as_line().is_blank() { none } else { some(word.as_line()) }
+    in_line: OddWord? = match word.meaning() {
+      :skipped => none
+      :stray_return => word
+      :term(term) => term
+    }
+
     expect_add(run_command("g add --from -", input: "ok\n{word.text()}\n"), in_line, "line 2")
   })
 }
@@ -191,6 +246,19 @@ test "an older glossary's odd terms are still found, and can be removed" with sc
       input: "Mana\u{feff}Ash\nA\u{0}\n",
     ).stdout.starts_with("terms removed 4, not there 0")
     expect run_command("g list") == prints("Potion\n")
+  })
+}
+
+test "a row that an older glossary took whole is still found, and can be removed" with scenarios {
+  with_glossary(() => {
+    add_as_before("HP\tPV")
+    expect run_command("g add HP").exit_code == 0
+    expect run_command("g scan", input: "HP\tPV") == prints("1:1\t0\tHP\n1:1\t0\tHP\tPV\n")
+
+    expect run_command("g remove --from -", input: "HP\tPV\n").exit_code == 0
+    expect run_command("g list") == prints("HP\tPV\n")
+    expect run_command("g remove 'HP\tPV'").exit_code == 0
+    expect run_command("g list") == prints("")
   })
 }
 

@@ -85,11 +85,24 @@ pub fn OddWord.can_be_added(self) -> Bool {
 }
 
 // What's left of a line's word, without its leading marks and the CR of a CR LF.
-pub fn OddWord.as_line(self) -> OddWord {
+fn OddWord.as_line(self) -> OddWord {
   var letters = copy @letters
   while letters.first() == :byte_order_mark { letters.remove(0) }
   if letters.last() == :carriage_return { _ = letters.pop() }
   OddWord { letters }
+}
+
+pub type LineMeaning = skipped | stray_return | term(OddWord)
+
+// What the word says as a line of a file of terms.
+pub fn OddWord.meaning(self) -> LineMeaning {
+  line = @as_line()
+  tab = line.letters.find(:tab)
+  if tab is none and line.is_blank() { return :skipped }
+  if line.letters.has(:carriage_return) { return :stray_return }
+
+  first_column = OddWord { letters: copy line.letters[..tab else line.letters.size] }
+  if first_column.is_blank() { :skipped } else { :term(first_column) }
 }
 
 pub type ScriptPart = letter(Letter) | word(Word) | line_break

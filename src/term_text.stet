@@ -2,17 +2,29 @@
 
 const byte_order_mark = "\u{feff}"
 
-// The term's text in a line, or none if the line is skipped. Any line may begin with byte-order
-// marks, since files that begin with them get joined.
+// The term's text in a line, or none if the line is skipped. A spreadsheet's export has other
+// columns after a tab.
 pub fn in_line(line: Str) -> Str? {
-  claim if not line.starts_with(byte_order_mark) and not line.is_blank() { result == line }
+  (first_column, _) = line.cut('\t')
+  in_column(first_column)
+}
+
+// Any line may begin with byte-order marks, since files that begin with them get joined.
+fn in_column(column: Str) -> Str? {
+  claim if not column.starts_with(byte_order_mark) and not column.is_blank() { result == column }
   claim if result is some(text) {
     not text.starts_with(byte_order_mark) and not text.is_blank()
   }
 
-  var text = line
+  var text = column
   while text.strip_prefix(byte_order_mark) is some(rest) { text = rest }
   if text.is_blank() { none } else { text }
+}
+
+// Whether a line is refused for a carriage return, which may hide another row in any column. A
+// blank line with no tab is just skipped.
+pub fn has_stray_return(line: Str) -> Bool {
+  line.has('\r') and (line.has('\t') or not line.is_blank())
 }
 
 // Why `add` refuses a term, if it does. An older glossary may have such terms, so this isn't a rule
