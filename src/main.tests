@@ -4,7 +4,7 @@ import server/scenarios {
   start_command, wait, write_file,
 }
 import shlex
-import ./model { Flags, OddWord, Palette, Passage, Phrase, WideWord, Word }
+import ./model { Flags, OddLetter, OddWord, Palette, Passage, Phrase, WideWord, Word }
 
 // Runs a test's commands on a machine that has an empty glossary in the folder g.
 fn with_glossary(scene: fn()) {
@@ -120,6 +120,74 @@ test "a spreadsheet's export gives the terms in its first column" with scenarios
       input: "Elixir\tanything\nPotion de mana\tMana Potion\n",
     ) == prints("terms removed 1, not there 1, nodes freed 5, links redirected 0\n")
     expect run_command("g scan", input: "Elixir, Mana Potion\n") == prints("1:9\t8\tMana Potion\n")
+  })
+}
+
+data Row { first: SavedLine, cells: List<OddWord> } where cells.size <= 3
+type Rows = List<Row> where it.size <= 10
+
+// The rows as an export, and as a file of its first column alone.
+fn save_both_ways(rows: [Row]) -> (Text, Text) {
+  var export = "", column = ""
+  for row in rows {
+    line = row.first
+    start = "\u{feff}".repeat(line.marks) + " ".repeat(line.spaces) + (line.word?.text() else "")
+    rest = row.cells.map(cell => "\t" + cell.text().replace("\r", "")).join("")
+    ending = if line.has_cr { "\r\n" } else { "\n" }
+    export.add(start + rest + ending)
+    column.add(start + ending)
+  }
+
+  (export, column)
+}
+
+test "an export makes the same edit, with the same summary, as its first column alone" (
+  rows: Rows,
+  others: Rows,
+) with scenarios {
+  edits = [("add", rows), ("remove", others + rows[..rows.size / 2]), ("add", rows + others)]
+  with_glossary(() => {
+    expect run_command("plain create").exit_code == 0
+    for (command, given) in edits {
+      (export, column) = save_both_ways(given)
+      expected = run_command("plain {command} --from -", input: column)
+      expect expected.exit_code == 0
+      expect run_command("g {command} --from -", input: export) == expected
+      expect run_command("g list") == run_command("plain list")
+    }
+  })
+}
+
+test "any short line is skipped, refused or taken, as the model says" with scenarios {
+  set_time_limit(120s)
+  letters: List<OddLetter> = [:a, :space, :tab, :carriage_return, :byte_order_mark, :nul]
+  word = OddWord { letters: List.filled_by(each(1..=3), _ => each(letters)) }
+  file = "\t\n{word.text()}\n"
+  with_glossary(() => {
+    added = run_command("g add --from -", input: file)
+    listed = run_command("g list")
+    removed = run_command("g remove --from -", input: file)
+    match word.meaning() {
+      :skipped => {
+        expect added.stdout.starts_with("terms added 0, already there 0,")
+        expect removed.stdout.starts_with("terms removed 0, not there 0,")
+      }
+      :stray_return => {
+        expect added == refused(2, "line 2 has a carriage return inside it")
+        expect removed == added
+      }
+      :term(term) if term.can_be_added() => {
+        expect listed == prints("{term.text()}\n")
+        expect removed.stdout.starts_with("terms removed 1, not there 0,")
+      }
+      :term(term) => {
+        flaw = if term.letters.has(:nul) { "a NUL byte" } else { "a byte-order mark" }
+        expect added == refused(2, "line 2 has {flaw}")
+        expect removed.stdout.starts_with("terms removed 0, not there 1,")
+      }
+    }
+
+    expect run_command("g list") == prints("")
   })
 }
 

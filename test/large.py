@@ -95,8 +95,10 @@ assert run("scan", "script") == search(terms, script)
 assert run("check") == "ok\n"
 assert run("list").splitlines() == sorted(terms)
 
-save("rest", terms)
-run("remove", "--from", "rest")
+# The rest go by an export, one of whose rows takes many reads.
+rows = [f"{term}\t{term.upper()}\tnote {number}\r" for number, term in enumerate(terms)]
+save("rest", ["\t" + "long note\t" * 1_000_000] + rows)
+assert run("remove", "--from", "rest").startswith(f"terms removed {len(terms)}, not there 0,")
 assert run("stats").startswith("terms 0\nnodes 1\n")
 assert run("check") == "ok\n"
 assert os.listdir("g") == ["glossary.pages"]
