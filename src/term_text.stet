@@ -5,6 +5,11 @@ const byte_order_mark = "\u{feff}"
 // The term's text in a line, or none if the line is skipped. A spreadsheet's export has other
 // columns after a tab.
 pub fn in_line(line: Str) -> Str? {
+  claim if not line.has('\t') { result == in_column(line) }
+  claim if result is some(text) {
+    not text.has('\t') and not text.starts_with(byte_order_mark) and not text.is_blank()
+  }
+
   (first_column, _) = line.cut('\t')
   in_column(first_column)
 }
@@ -13,7 +18,7 @@ pub fn in_line(line: Str) -> Str? {
 fn in_column(column: Str) -> Str? {
   claim if not column.starts_with(byte_order_mark) and not column.is_blank() { result == column }
   claim if result is some(text) {
-    not text.starts_with(byte_order_mark) and not text.is_blank()
+    column.ends_with(text) and not text.starts_with(byte_order_mark) and not text.is_blank()
   }
 
   var text = column
@@ -24,7 +29,7 @@ fn in_column(column: Str) -> Str? {
 // Whether a line is refused for a carriage return, which may hide another row in any column. A
 // blank line with no tab is just skipped.
 pub fn has_stray_return(line: Str) -> Bool {
-  line.has('\r') and (line.has('\t') or not line.is_blank())
+  line.has('\r') and (line.has('\t') or in_line(line) is not none)
 }
 
 // Why `add` refuses a term, if it does. An older glossary may have such terms, so this isn't a rule
@@ -40,4 +45,24 @@ pub fn reason_not_to_add(term: Str) -> Str? {
 // As a line of a file, a term that can be added is neither skipped nor changed.
 pub proof fn added_terms_read_back(term: Str) {
   claim if reason_not_to_add(term) is none { in_line(term) == term }
+}
+
+// A row gives the same term as its first column alone, or both are skipped.
+pub proof fn later_columns_are_ignored(row: Str, first_column: Str) {
+  require not first_column.has('\t')
+  require row.starts_with(first_column) and row.get(first_column.size) == '\t'
+
+  claim in_line(row) == in_line(first_column)
+
+  // If the row isn't refused for a carriage return, nor is that column.
+  claim if not has_stray_return(row) { not has_stray_return(first_column) }
+}
+
+// A line that isn't refused gives text that's fit to be a Term.
+pub proof fn terms_are_one_line(line: Str) {
+  require not line.has('\n') and not has_stray_return(line)
+
+  claim if in_line(line) is some(text) {
+    not text.is_empty() and not text.has('\n') and not text.has('\r')
+  }
 }
