@@ -21,7 +21,7 @@ Build it with `stet build -o glossary`. Each command begins with the glossary's 
 | Command | What it does |
 |-|-|
 | `create` | Makes an empty glossary |
-| `add TERM...`, `remove TERM...` | One commit. `--from FILE` also takes a term from each line, and `-` is standard input |
+| `add TERM...`, `remove TERM...` | One commit. `--from FILE` also takes a term from each line, up to its first tab, and `-` is standard input |
 | `scan [SCRIPT]` | Prints `LINE:COLUMN`, the byte offset and the term, with tabs between. It takes `--loose`, `--words` and `--longest` |
 | `list` | Prints every term |
 | `check` | Verifies every page and every link |
@@ -31,11 +31,12 @@ The exit code is 0 for success, 2 for a wrong command line or unusable input, an
 can't be read or written, or is damaged. An edit that fails or is killed has made all of its change
 or none, and it's safe to run again.
 
-`add` refuses a term that's blank, or has a NUL or a byte-order mark in it. In a file, marks at the
-start of a line are dropped first, and blank lines are skipped. An older glossary may have such terms,
-and scans still find them. To remove one that's blank or begins with a mark, name it on the command
-line, where `remove` takes it as typed. One with a NUL has to be in a file. So one that begins with a
-mark and also has a NUL can't be removed, and the other terms have to be loaded into a new glossary.
+`add` refuses a term that's blank, or has a tab, a NUL or a byte-order mark in it. In a file, each line
+is first cut at its first tab and loses the marks at its start, and is skipped if it's then blank. An
+older glossary may have such terms, and scans still find them. To remove one that's blank, has a tab or
+begins with a mark, name it on the command line, where `remove` takes it as typed. One with a NUL has
+to be in a file. So one with a NUL can't be removed if it also has a tab or begins with a mark, and the
+other terms have to be loaded into a new glossary.
 
 A script has to be plain UTF-8, which is valid UTF-8 with no NUL byte. If it isn't, the scan still
 prints all that it finds. It then exits with 2, and says where the first NUL or invalid byte is:
@@ -50,6 +51,41 @@ move a copy of the backup into its place. Don't copy over the files of a glossar
 
 To feed one command's output to an edit, use `--from -`. With `xargs`, the two can wait for each
 other for ever.
+
+## Loading a spreadsheet's export
+With `--from`, `add` and `remove` take each line's term from before its first tab. The rest of the line
+isn't stored. So a tab-separated export can be loaded as it is:
+
+    $ cat export.tsv
+    Mana Potion	Potion de mana	item
+    Elixir	Élixir
+    	see above
+    HP
+    Elixir	Panacée
+    $ ./glossary items create
+    $ ./glossary items add --from export.tsv
+    terms added 3, already there 1, nodes made 19, links redirected 0
+    $ ./glossary items list
+    Elixir
+    HP
+    Mana Potion
+
+A row whose first column is empty or blank is skipped, and spaces around a term are part of it. A line
+that isn't UTF-8, or a row with a carriage return inside it, refuses the whole edit, whichever column
+that's in. A NUL or a byte-order mark after the tab does no harm.
+
+**The limits**
+- Quotation marks are ordinary characters. A cell that's exported as `"Ash"` keeps them in its term.
+- A heading is a row like any other, so its first cell becomes a term. To leave it out, use
+  `tail -n +2 export.tsv | ./glossary items add --from -`.
+- A cell can't span lines. Each of its later lines is read as a row, and may give a term.
+
+If an earlier version loaded an export, the glossary still has its whole rows as terms. Don't pass
+those to `remove --from`, which would leave them and remove the terms in their first columns. Name
+them on the command line, or cut them all down by loading a new glossary:
+
+    $ ./glossary new create
+    $ ./glossary old list | ./glossary new add --from -
 
 ## Finding terms as a translator reads them
 `scan` has three options, which work alone or together, on any glossary.
@@ -83,7 +119,8 @@ other for ever.
   the Turkish İ and ı match only themselves. Accents count, and text isn't normalized, so é doesn't
   match e with a combining accent. Other quotes, dashes and spaces match only themselves, and two
   spaces don't match one.
-- If a term has a tab in it, so does the fourth field, and the line has more than three tabs.
+- If an older glossary's term has a tab in it, so does the fourth field, and the line has more than
+  three tabs.
 - `--words` knows no grammar. It finds Ash in "Ash's", "Ash-tree" and "x_Ash", and doesn't find Potion
   in "Potions". A soft hyphen or a zero-width joiner ends a word too.
 - Spaces don't show where words end in Han, Hiragana, Katakana, Hangul, Thai, Lao, Khmer or Myanmar. So
@@ -152,8 +189,13 @@ works, but is about ten times slower.
 - That it's given the whole script, and that its answer becomes the message and the exit code, is
   only tested.
 
-**Proved of terms:** a term that passes `add`'s check is neither skipped nor changed as a line of a
-file. Which terms pass, that `add` checks each one, and printing and splitting the lines are only tested.
+**Proved of terms**
+- A term that passes `add`'s check is neither skipped nor changed as a line of a file.
+- A row of an export gives the same term as its first column alone, or both are skipped. No line gives
+  a term with a tab.
+- Which terms pass, which lines are refused, that `add` checks each one, and printing and splitting the
+  lines are only tested. So it's only tested that a whole export makes the same edit as its first
+  column, and that a file with no tab is read as it was before.
 
 **Proved of the files**
 - A node's bytes read back as the same node, and no two nodes' slots overlap.
