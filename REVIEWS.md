@@ -52,3 +52,40 @@ The other three stay as limits, which README.md and NOTES.md give.
   and so a new file format.
 - **`list` doesn't always read back.** `add " "` makes a term that `--from` skips as a blank line, so
   `list | remove --from -` leaves it. Blank terms could be refused.
+
+## 2027-01-08, after the scan options and exports
+I read the code and its claims, and compared the built program with a model of my own. They agreed on
+20,000 edits from generated exports, 3,500 of them refused, and on 166,000 scans with every mix of
+options. Those had odd case pairs, marks, invalid bytes and input that came a few bytes at a time. They
+also agreed on a million-row export, with each mix of options. All of 245 killed edits were whole or
+absent, and 300 cut or altered page files and journals gave no wrong line. I also tried 60 commands at
+once, a 200 MB row, links, pipes, closed standard streams, terms that look like options, and a scan
+appended to its own script.
+
+### Bugs
+Just one, and it's small.
+1. **A first line of one character is held back.** After `add X`, run
+   `(echo X; sleep 5) | glossary g scan --words`. It should print `1:1	0	X` at once, since NOTES.md
+   says that no line waits past the end of its line. It printed nothing until the input ended. The same
+   happened with `--loose --longest`, and with no option. "X" with CR LF, and "Ash" with LF, were
+   answered at once. Nothing is lost, but a caller that sends that line and waits for its answer hangs.
+
+### For the owner to decide
+Each of these follows from a limit that README.md or NOTES.md names, and could hurt a user.
+- **A quoted cell gives wrong terms, with no warning.** Spreadsheets often quote a cell that has a line
+  break or a quotation mark. I took a row for Elixir whose note was `"Restores:`, `HP` and `and MP"`, on
+  three lines. `add --from` also added `HP` and `and MP"`, and `remove --from` with just that row
+  removed `HP`. The cell `"The ""Ash"" King"` was added with all its quotes, so a scan missed
+  The "Ash" King. All of these exited with 0. Should a row with an unclosed quote be refused?
+- **A journal from elsewhere can replace a glossary whose page 0 is damaged.** I put another
+  glossary's journal beside a page file of 9,000 terms, and it was refused. But once I had changed one
+  byte of page 0, a scan of those terms printed only 226 lines, and exited with 0. The next edit, which
+  removed nothing, cut the page file from 4.5 MB to 2.7 MB, and `check` said ok. It takes two faults,
+  such as a damaged backup that's copied in beside a journal.
+- **Removing an old whole-row term removes the good term instead.** I loaded the row `Elixir	Élixir`
+  with the earlier version, and again with this one. Piping `list`'s lines that have a tab to
+  `remove --from -` said "terms removed 1". But the row stayed, and `Elixir` was gone. README.md warns
+  of it, but the command doesn't.
+- **A sorted export loads more slowly than README.md says.** It gives 10 to 30 s for a million terms.
+  A million in mixed case took 16 s when shuffled, and 59 s in the order that `list` prints. Another
+  million took 21 s shuffled, 39 s from A to Z, and 62 s in `list`'s order.
