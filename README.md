@@ -176,12 +176,14 @@ works, but is about ten times slower.
   terms and the script, counting lines and columns, and printing each occurrence are only tested.
 
 **Proved of a scan's options**
+
+Only two parts are proved. That a scan with options finds the right terms, and prints them with the
+right positions, is only tested. So are the rules of `--loose` and `--words`.
 - However a script is cut into pieces, it's split at the same places into characters and invalid
   bytes, each with the right line and offset. Which character each is, and its column, are only tested.
-- Of the occurrences that it's given, `--longest` lets through just those that lie inside no longer
-  one, each once and in order. That they're given in order, and none too late, is checked on every call.
-- Finding the occurrences, the rules of `--loose` and `--words`, picking the longest of those that
-  end together, and printing them are only tested.
+- Of the occurrences that it's given, `--longest` keeps just those that lie inside no longer one, each
+  once and in order. That they're given in order, and none too late, is checked on every call. Picking
+  the longest of those that end together, and printing all that it keeps, are only tested.
 
 **Proved of a script's encoding**
 - The check finds no flaw just when the bytes that it's given are valid UTF-8 with no NUL, however
@@ -193,22 +195,28 @@ works, but is about ten times slower.
 - A term that passes `add`'s check is neither skipped nor changed as a line of a file.
 - A row of an export gives the same term as its first column alone, or both are skipped. No line gives
   a term with a tab.
-- Which terms pass, which lines are refused, that `add` checks each one, and printing and splitting the
-  lines are only tested. So it's only tested that a whole export makes the same edit as its first
-  column, and that a file with no tab is read as it was before.
+- The rest is only tested: splitting a file into lines, dropping byte-order marks, which lines are
+  skipped or refused, which terms pass, that `add` checks each one, and what `list` prints. So it's only
+  tested that a whole export makes the same edit as its first column, and that a file with no tab is
+  read as it was before.
 
 **Proved of the files**
 - A node's bytes read back as the same node, and no two nodes' slots overlap.
 - An edit is written to a draft, which is synced to the disk before it becomes the journal.
 - A journal is only copied to the page file once it's safely on the disk, and each of its pages goes
   to that page's own place.
-- The journal is only removed once all its pages have been written and the page file is synced.
-- These are about the order of the steps. That the draft gets every changed page, and that the steps
-  are enough to survive a crash, is only tested.
+- The code that copies a journal only removes it once all its pages are written and the page file is
+  synced.
+- These are about the order of the steps. That the draft gets every changed page, that nothing else
+  removes the journal, and that the steps are enough to survive a crash, are only tested.
 
 **Checked on every call:** each page's checksum and number as it's read from the disk, and that a
 journal was written for this version of the page file. It's proved that no page enters the cache, and
 no journal is copied to the page file, without its check. The checks themselves are only tested.
+
+The journal's check lets any journal pass if the page file's first page is damaged, since a crash can
+leave it so. It also passes journals from before that check was added. In either case, a journal that
+doesn't belong can give wrong scans, and the next edit writes it over the glossary.
 
 **Only tested**
 - Edits are all or nothing, and last, under simulated kills, power cuts and disk failures. That
