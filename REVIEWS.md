@@ -89,3 +89,44 @@ Each of these follows from a limit that README.md or NOTES.md names, and could h
 - **A sorted export loads more slowly than README.md says.** It gives 10 to 30 s for a million terms.
   A million in mixed case took 16 s when shuffled, and 59 s in the order that `list` prints. Another
   million took 21 s shuffled, 39 s from A to Z, and 62 s in `list`'s order.
+
+## 2027-01-08, where the last review didn't look
+I read the code, and tried the built program. It gave no wrong answer in any of these:
+- **Faults:** 6,200 runs in which one real system call failed or was met by a signal. Each edit was
+  whole or absent, no command that exited with 0 was wrong, and the next edit and `check` passed. Also
+  a limit on file size, and a folder, a pipe or a link in place of the draft or the journal.
+- **Characters:** 1.1 million terms, one for each character that a term can have, read back from `list`.
+  `--loose` matched them as another library's case tables for Unicode 17 say. `--words` was right on
+  both sides of every character of Unicode 14.
+- **Size:** a million terms each in Cyrillic, Devanagari, Chinese, Hangul and katakana loaded in 9 to 39 s,
+  sorted or shuffled. Also removing a million, glossaries larger than the cache, and scripts of 4.4 GB,
+  as one line and as 4.4 billion.
+- **Waiting:** input, output and a lock that stalled for 11 minutes, a terminal, non-blocking pipes, a
+  connection that was reset, and an edit beside scans that ran one straight after another.
+- **Replacing:** a folder or a link to it that was swapped while an edit read its terms, waited or ran.
+  Also glossaries that three earlier versions left when killed, and README.md's way to cut down old rows.
+
+### Bugs
+I found no new one. The last review's, the first line that's held back, is still there.
+
+### For the owner to decide
+Each of these could hurt a user, though an owner could fairly want it.
+- **A backup made of hard links changes with the glossary.** README.md says to copy the whole folder,
+  and NOTES.md only rules out symbolic links. After `add Mana`, `cp -al g backup` and `g remove Mana`,
+  a scan of `backup` missed Mana, and exited with 0. The two folders don't share a lock either. When I
+  edited both at once, one edit failed each time, and its folder then said that it was damaged. Should
+  README.md warn of this, or an edit refuse such a page file?
+- **`--words` misses a term after an escape or a placeholder.** Scripts in JSON or PO files write a line
+  break as a backslash and an n. With the term Ash, `scan --words` printed nothing for `Thanks!\nAsh` or
+  `%sAsh`, and exited with 0. That follows the rule, but README.md's limits don't give this case.
+- **`--loose` misses Turkish terms in another case,** as README.md says. It didn't find Işık in "ışık"
+  or "IŞIK", or İksir in "İKSİR". Nor did it find Greek Δράκος in "ΔΡΑΚΟΣ", since capitals drop the accent.
+- **A journal from before versions were recorded still spoils a restore,** as README.md says. I repeated
+  the first review's first bug with a journal from the first version. A scan with today's program missed
+  a term of the backup, and exited with 0. `check` reported damage. Is that exception still needed?
+- **A command that waits for 10 s tells the user to kill the other one.** It prints the library's
+  "waiting for the lock on g: end the run that has it", with advice about WASI. A healthy load of a
+  million terms can take that long, and whoever follows the advice cancels it.
+- **A million terms can take several times README.md's 200 MB.** With one to three words each, Latin
+  terms of 23 characters on average took 480 MB, and Devanagari ones of 16 took 890 MB. Loading those
+  took as much memory.
