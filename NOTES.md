@@ -1,9 +1,7 @@
 # Notes
 
 ## Open questions about the spec
-- **Is it right that `add` now refuses a term with a tab on the command line?** The ticket for exports
-  only speaks of files. But `--from` would read such a term's line in `list` as another term, against
-  rule 9, so it's refused. To allow it again, rule 9 would need an exception.
+None.
 
 ## Rules that must always hold
 1. A scan with no option finds exactly the occurrences that a search for each term would, overlaps
