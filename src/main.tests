@@ -123,6 +123,45 @@ test "a spreadsheet's export gives the terms in its first column" with scenarios
   })
 }
 
+fn quoted_cell(line: Int) -> CommandResult {
+  refused(2, "line {line} has a quoted cell that can't be read as it stands")
+}
+
+test "a cell that a spreadsheet quoted changes no terms" with scenarios {
+  with_glossary(() => {
+    expect run_command("g add HP X").exit_code == 0
+    write_file("export.tsv", "X\tIx\nElixir\t\"Restores:\nHP\nand MP\"\n")
+    expect run_command("g remove --from export.tsv") == quoted_cell(2)
+    expect run_command("g add --from export.tsv") == quoted_cell(2)
+
+    doubled = "Rune\tRune\r\n\r\n\u{feff}\"The \"\"Ash\"\" King\"\tLe Roi\r\n"
+    expect run_command("g add --from -", input: doubled) == quoted_cell(3)
+    blank_first = "Rune\tRune\n\tnote\t\"say \"\"hi\"\"\nRe\u{0}lic\n"
+    expect run_command("g add --from -", input: blank_first) == quoted_cell(2)
+    expect run_command("g list") == prints("HP\nX\n")
+  })
+}
+
+test "all other quotes are ordinary characters" with scenarios {
+  lines = [
+    "12\" Blade\t\"Lame de 12\"\"\"",
+    "\"Ash\"\t5\" x",
+    "\"Lucky\" Jack\t \"a",
+    `"Open`,
+    `"a ""b"""`,
+  ]
+
+  with_glossary(() => {
+    expect run_command("g add HP X").exit_code == 0
+    expect run_command("g add --from -", input: lines.join("\r\n") + "\r\n")
+      == prints("terms added 5, already there 0, nodes made 37, links redirected 1\n")
+    expect run_command("g list")
+      == prints_lines([`"Ash"`, `"Lucky" Jack`, `"Open`, `"a ""b"""`, `12" Blade`, "HP", "X"])
+    expect run_command("g scan --words", input: "X\nHP, Rune, 12\" Blade\n")
+      == prints("1:1\t0\tX\n2:1\t2\tHP\n2:11\t12\t12\" Blade\n")
+  })
+}
+
 data Row { first: SavedLine, cells: List<OddWord> } where cells.size <= 3
 type Rows = List<Row> where it.size <= 10
 
