@@ -162,16 +162,81 @@ test "all other quotes are ordinary characters" with scenarios {
   })
 }
 
+test "any mix of quotes, tabs and marks is refused just when the model says" with scenarios {
+  set_time_limit(120s)
+  letters: List<OddLetter> = [:a, :quote, :tab, :byte_order_mark]
+  var lines: List<List<OddLetter>> = [[each(letters)]]
+  with_glossary(
+    () => for _ in 0..5 {
+      lines = lines.flat_map(line => letters.map(letter => line + [letter]))
+      for line in lines {
+        outcome = run_command("g remove --from -", input: line.map(letter => letter.text).join(""))
+        expect if model.is_misquoted(line) {
+          outcome == quoted_cell(1)
+        } else {
+          outcome.exit_code == 0
+        }
+      }
+    }
+  )
+}
+
+table CellPart | text: Str {
+  a            | "a"
+  b            | "b"
+  quote        | "\""
+  tab          | "\t"
+  line_break   | "\n"
+}
+
+type Cell = List<CellPart> where it.size <= 4
+
+// README.md gives a first cell that spans lines as a limit.
+data SheetRow { first: Cell, second: Cell, more: Cell? } where not first.has(:line_break)
+type Sheet = List<SheetRow> where it.size <= 4
+
+fn text_of(cell: Cell) -> Text { cell.map(part => part.text).join("") }
+
+// A spreadsheet quotes a cell that has a quote, a tab or a line break, and doubles its quotes.
+fn as_exported(cell: Cell) -> Text {
+  text = text_of(cell)
+  if cell.all(part => part is :a | :b) { text } else { `"` + text.replace(`"`, `""`) + `"` }
+}
+
+test "whatever a spreadsheet quotes, its export is refused or gives just its first cells" (
+  sheet: Sheet,
+) with scenarios {
+  var export = "", terms = Set<Text>(), first_bad_line: Int? = none
+  for index, row in sheet {
+    cells: List<Cell> = [row.first, row.second] + (row.more.map(cell => [cell]) else [])
+    export.add(cells.map(as_exported).join("\t") + "\n")
+    if not row.first.is_empty() { terms.add(text_of(row.first)) }
+    is_bad = row.first.has(:quote) or cells.any(cell => cell.has(:tab) or cell.has(:line_break))
+    if is_bad and first_bad_line is none { first_bad_line = index + 1 }
+  }
+
+  with_glossary(() => {
+    added = run_command("g add --from -", input: export)
+    if first_bad_line is some(line) {
+      expect added == quoted_cell(line) and run_command("g list") == prints("")
+      expect run_command("g remove --from -", input: export) == added
+    } else {
+      expect added.exit_code == 0
+      expect run_command("g list") == prints(terms.keys().sorted().map(term => "{term}\n").join(""))
+    }
+  })
+}
+
 data Row { first: SavedLine, cells: List<OddWord> } where cells.size <= 3
 type Rows = List<Row> where it.size <= 10
 
-// The rows as an export, and as a file of its first column alone.
+// The rows as an export that isn't refused, and as a file of its first column alone.
 fn save_both_ways(rows: [Row]) -> (Text, Text) {
   var export = "", column = ""
   for row in rows {
     line = row.first
     start = "\u{feff}".repeat(line.marks) + " ".repeat(line.spaces) + (line.word?.text() else "")
-    rest = row.cells.map(cell => "\t" + cell.text().replace("\r", "")).join("")
+    rest = row.cells.map(cell => "\t" + cell.text().replace("\r", "").replace(`"`, ` "`)).join("")
     ending = if line.has_cr { "\r\n" } else { "\n" }
     export.add(start + rest + ending)
     column.add(start + ending)
@@ -199,7 +264,7 @@ test "an export makes the same edit, with the same summary, as its first column 
 
 test "any short line is skipped, refused or taken, as the model says" with scenarios {
   set_time_limit(120s)
-  letters: List<OddLetter> = [:a, :space, :tab, :carriage_return, :byte_order_mark, :nul]
+  letters: List<OddLetter> = [:a, :space, :tab, :carriage_return, :byte_order_mark, :nul, :quote]
   word = OddWord { letters: List.filled_by(each(1..=3), _ => each(letters)) }
   file = "\t\n{word.text()}\n"
   with_glossary(() => {
@@ -215,6 +280,7 @@ test "any short line is skipped, refused or taken, as the model says" with scena
         expect added == refused(2, "line 2 has a carriage return inside it")
         expect removed == added
       }
+      :misquoted => expect added == quoted_cell(2) and removed == added
       :term(term) if term.can_be_added() => {
         expect listed == prints("{term.text()}\n")
         expect removed.stdout.starts_with("terms removed 1, not there 0,")
@@ -329,7 +395,7 @@ test "add takes just the terms that it should, and each reads back from the list
 
     in_line: OddWord? = match word.meaning() {
       :skipped => none
-      :stray_return => word
+      :stray_return | :misquoted => word
       :term(term) => term
     }
 

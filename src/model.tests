@@ -64,6 +64,7 @@ pub table OddLetter | text: Str  | is_blank: Bool | is_refused: Bool {
   a                 | "a"        | false          | false
   magic             | "魔"       | false          | false
   delete            | "\u{7f}"   | false          | false
+  quote             | "\""       | false          | false
   space             | " "        | true           | false
   tab               | "\t"       | true           | true
   wide_space        | "\u{3000}" | true           | false
@@ -92,7 +93,27 @@ fn OddWord.as_line(self) -> OddWord {
   OddWord { letters }
 }
 
-pub type LineMeaning = skipped | stray_return | term(OddWord)
+// Whether a line is refused for its quotes.
+pub fn is_misquoted(line: [OddLetter]) -> Bool {
+  start = line.find_where(letter => letter != :byte_order_mark) else return false
+  var cells: List<List<OddLetter>> = [[]]
+  for letter in line[start..] {
+    if letter == :tab { cells.push([]) } else { cells[cells.size - 1].push(letter) }
+  }
+
+  if cells.size == 1 { return false }
+  for column, cell in cells {
+    if cell.first() != :quote { continue }
+    if cell.count(letter => letter == :quote) % 2 == 1 { return true }
+    for at in 2..cell.size {
+      if column == 0 and cell[at - 1] == :quote and cell[at] == :quote { return true }
+    }
+  }
+
+  false
+}
+
+pub type LineMeaning = skipped | stray_return | misquoted | term(OddWord)
 
 // What the word says as a line of a file of terms.
 pub fn OddWord.meaning(self) -> LineMeaning {
@@ -100,6 +121,7 @@ pub fn OddWord.meaning(self) -> LineMeaning {
   tab = line.letters.find(:tab)
   if tab is none and line.is_blank() { return :skipped }
   if line.letters.has(:carriage_return) { return :stray_return }
+  if is_misquoted(line.letters) { return :misquoted }
 
   first_column = OddWord { letters: copy line.letters[..tab else line.letters.size] }
   if first_column.is_blank() { :skipped } else { :term(first_column) }
