@@ -44,6 +44,9 @@ None.
 - A line that isn't UTF-8, or has a carriage return inside it, refuses the edit, whichever column that's
   in, and even if the first is blank. But a blank line with no tab is skipped even if it has a carriage
   return, by rule 13. A NUL or a byte-order mark after the tab does no harm.
+- A line that has a tab refuses the edit if any cell begins with `"` and has an odd number of them, or
+  if its first cell begins with `"` and has `""` after that. Cells lie between tabs, once the line's
+  leading byte-order marks are dropped, and the first may be blank. All other quotes are ordinary.
 - One bad term refuses the whole edit. The first is named, and the command line comes before the file.
 - If an older glossary has a term that's blank, begins with a mark or has a tab, `list | remove --from -`
   leaves it. Its line names the term without that mark, and only as far as the tab.

@@ -74,11 +74,25 @@ A row whose first column is empty or blank is skipped, and spaces around a term 
 that isn't UTF-8, or a row with a carriage return inside it, refuses the whole edit, whichever column
 that's in. A NUL or a byte-order mark after the tab does no harm.
 
+A spreadsheet puts quotes around a cell that has a line break, a tab or a quote in it. A file can't show
+whether its quotes are of that kind, so they're never interpreted. Instead, a line that has a tab
+refuses the whole edit if:
+- any of its cells begins with `"` and has an odd number of them, as in `"Restores:`, or
+- its first cell begins with `"` and has `""` after that, as in `"The ""Ash"" King"`.
+
+To load such a row's term, take the row out, with any later lines of its cells. Then give the term as
+scripts spell it, on a line that has no tab or on the command line:
+
+    $ ./glossary items add 'The "Ash" King'
+
 **The limits**
-- Quotation marks are ordinary characters. A cell that's exported as `"Ash"` keeps them in its term.
+- All other quotes are ordinary characters. A cell that's exported as `"Ash"` keeps them in its term.
+- A line with no tab is never refused for its quotes. So an export of just one column isn't checked,
+  and its `"The ""Ash"" King"` is taken with all six.
+- A first cell that spans lines usually isn't caught either, since its first line has no tab. Nor is a
+  cell that spans lines without quotes. Each of their lines is read as a row, and may give a term.
 - A heading is a row like any other, so its first cell becomes a term. To leave it out, use
   `tail -n +2 export.tsv | ./glossary items add --from -`.
-- A cell can't span lines. Each of its later lines is read as a row, and may give a term.
 
 If an earlier version loaded an export, the glossary still has its whole rows as terms. Don't pass
 those to `remove --from`, which would leave them and remove the terms in their first columns. Name
@@ -193,6 +207,7 @@ right positions, is only tested. So are the rules of `--loose` and `--words`.
 
 **Proved of terms**
 - A term that passes `add`'s check is neither skipped nor changed as a line of a file.
+- A line with no tab is never refused for its quotes. Which other lines are is only tested.
 - A row of an export gives the same term as its first column alone, or both are skipped. No line gives
   a term with a tab.
 - The rest is only tested: splitting a file into lines, dropping byte-order marks, which lines are

@@ -117,6 +117,12 @@ fn gather_terms(named: [Text], more: TermFile, reason_to_refuse: fn(Str) -> Str?
       fail BadInput { problem: "line {line_number} has a carriage return inside it" }
     }
 
+    if term_text.is_misquoted(whole) {
+      fail BadInput {
+        problem: "line {line_number} has a quoted cell that can't be read as it stands",
+      }
+    }
+
     text = term_text.in_line(whole) else return
     term = Term(text)
     if reason_to_refuse(term) is some(reason) {

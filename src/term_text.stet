@@ -14,22 +14,41 @@ pub fn in_line(line: Str) -> Str? {
   in_column(first_column)
 }
 
-// Any line may begin with byte-order marks, since files that begin with them get joined.
 fn in_column(column: Str) -> Str? {
   claim if not column.starts_with(byte_order_mark) and not column.is_blank() { result == column }
   claim if result is some(text) {
     column.ends_with(text) and not text.starts_with(byte_order_mark) and not text.is_blank()
   }
 
-  var text = column
-  while text.strip_prefix(byte_order_mark) is some(rest) { text = rest }
+  text = without_marks(column)
   if text.is_blank() { none } else { text }
+}
+
+// Any line may begin with byte-order marks, since files that begin with them get joined.
+fn without_marks(line: Str) -> Str {
+  claim if not line.starts_with(byte_order_mark) { result == line }
+  claim line.ends_with(result) and not result.starts_with(byte_order_mark)
+
+  var text = line
+  while text.strip_prefix(byte_order_mark) is some(rest) { text = rest }
+  text
 }
 
 // Whether a line is refused for a carriage return, which may hide another row in any column. A
 // blank line with no tab is just skipped.
 pub fn has_stray_return(line: Str) -> Bool {
   line.has('\r') and (line.has('\t') or in_line(line) is not none)
+}
+
+// Whether a row is refused for what may be a spreadsheet's quoting. A cell that's left open would
+// go on in what's taken for another cell or row, and doubled quotes would end up in the term.
+pub fn is_misquoted(line: Str) -> Bool {
+  claim if result { line.has('\t') }
+
+  row = without_marks(line)
+  (first_cell, some(_)) = row.cut('\t') else return false
+  if first_cell.strip_prefix(`"`) is some(rest) and rest.contains(`""`) { return true }
+  row.split('\t').any(cell => cell.starts_with(`"`) and cell.count(`"`) % 2 == 1)
 }
 
 // Why `add` refuses a term, if it does. An older glossary may have such terms, so this isn't a rule
@@ -42,9 +61,9 @@ pub fn reason_not_to_add(term: Str) -> Str? {
   none
 }
 
-// As a line of a file, a term that can be added is neither skipped nor changed.
+// As a line of a file, a term that can be added isn't skipped, changed or refused for its quotes.
 pub proof fn added_terms_read_back(term: Str) {
-  claim if reason_not_to_add(term) is none { in_line(term) == term }
+  claim if reason_not_to_add(term) is none { in_line(term) == term and not is_misquoted(term) }
 }
 
 // A row gives the same term as its first column alone, or both are skipped.
