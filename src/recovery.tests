@@ -187,19 +187,31 @@ fn step_from(before: Version, toggled: [Text]) -> Step {
   Step { before, journal, after: current_version() }
 }
 
+// Beside this page file, the step's journal is read through, and then copied by the next edit.
+fn expect_finished(pages: [u8], step: Step) {
+  io.save("g/glossary.pages", pages)
+  io.save("g/glossary.journal", step.journal)
+  expect saved_terms() == step.after.terms
+  expect try_edit([], 4) and current_version() == step.after
+}
+
+// Neither a reader nor an edit opens this pair of files, or changes either.
+fn expect_refused(pages: [u8], journal: [u8]) {
+  io.save("g/glossary.pages", pages)
+  io.save("g/glossary.journal", journal)
+  expect arena.open_to_read(location()) fails Damaged { .. }
+  expect try_edit([], 4) fails Damaged { .. }
+  expect io.read("g/glossary.pages") == pages
+  expect io.read("g/glossary.journal") == journal
+}
+
 // Puts a journal beside each version of the page file in turn.
 fn expect_only_fits_its_own(step: Step, versions: [Version]) {
   for version in versions {
-    io.save("g/glossary.pages", version.pages)
-    io.save("g/glossary.journal", step.journal)
     if version == step.before or version == step.after {
-      expect saved_terms() == step.after.terms
-      expect try_edit([], 4) and current_version() == step.after
+      expect_finished(version.pages, step)
     } else {
-      expect saved_terms() fails Damaged { .. }
-      expect try_edit([], 4) fails Damaged { .. }
-      expect io.read("g/glossary.pages") == version.pages
-      expect io.read("g/glossary.journal") == step.journal
+      expect_refused(version.pages, step.journal)
     }
   }
 }
@@ -227,6 +239,17 @@ test "versions that have the same header are told apart" {
   first = current_version()
   second = step_from(first, ["a", "ab"]).after
   expect_only_fits_its_own(step_from(second, ["b"]), [first, second])
+}
+
+test "a journal that doesn't belong isn't let in by damage to page 0" {
+  arena.create("g")
+  empty = current_version()
+  var backup = step_from(empty, ["ab", long_term]).after.pages
+  later = step_from(step_from(current_version(), [long_term]).after, ["a"])
+  other = step_from(empty, ["ba"])
+
+  backup[100] ^= 1
+  expect_refused(backup, each(later.journal, other.journal))
 }
 
 test "a journal mends a page 0 that its checkpoint tore" {
