@@ -845,6 +845,39 @@ test "a damaged page stops each command that needs it" (position: u16, bit: u8) 
   })
 }
 
+// Runs an edit whose checkpoint fails, and returns the journal that it leaves.
+fn journal_left_by(folder: Str, edit_command: Str) -> List<u8> {
+  failure = "error(Disk.resize, 1, failed(full))"
+  expect simulate(replay: failure, () => run_command("{folder} {edit_command}")).exit_code == 0
+  read_file_bytes("{folder}/glossary.journal") else panic("the checkpoint failed")
+}
+
+// With these files in g, each command that opens it reports this damage, and changes neither.
+fn expect_every_command_stops(pages: [u8], journal_bytes: [u8], problem: Str) {
+  write_file("g/glossary.pages", pages)
+  write_file("g/glossary.journal", journal_bytes)
+  for command in ["scan", "scan --loose", "list", "check", "stats", "add his", "remove he"] {
+    expect run_command("g {command}", input: "she")
+      == refused(1, "the glossary is damaged: {problem}")
+    expect read_file_bytes("g/glossary.pages") == pages
+    expect read_file_bytes("g/glossary.journal") == journal_bytes
+  }
+}
+
+test "another glossary's journal stops every command, even if page 0 is damaged" with scenarios {
+  with_glossary(() => {
+    expect run_command("g add he she").exit_code == 0
+    expect run_command("other create").exit_code == 0
+    var pages = read_file_bytes("g/glossary.pages") else panic("it was just created")
+    pages[100] ^= 1
+    expect_every_command_stops(
+      pages,
+      journal_left_by("other", "add Ash"),
+      "page 0 fails its checksum, and doesn't show that glossary.journal was written for it",
+    )
+  })
+}
+
 // These show all of the glossary's state. `check` covers its fallback links.
 const reads: List<Text> = ["g check", "g list", "g scan script", "g stats"]
 

@@ -5,7 +5,7 @@ import ./arena
 import ./audit
 import ./edits { Term }
 import ./model { Word }
-import ./page { Damaged }
+import ./page { Damaged, page_size }
 import ./pager { Location }
 import ./scan { Scanner }
 import ./tree
@@ -216,9 +216,8 @@ fn expect_only_fits_its_own(step: Step, versions: [Version]) {
   }
 }
 
-test "a journal is used with the version before or after its edit, and with no other" (
-  branches: FewBranches,
-) {
+// Returns every version of a new glossary that's edited so, and the steps between them.
+fn history_of(branches: [Branch]) -> (List<Version>, List<Step>) {
   arena.create("g")
   var versions: List<Version> = [current_version()], steps = List<Step>()
   for branch in branches {
@@ -230,7 +229,59 @@ test "a journal is used with the version before or after its edit, and with no o
     steps.push(step)
   }
 
+  (versions, steps)
+}
+
+test "a journal is used with the version before or after its edit, and with no other" (
+  branches: FewBranches,
+) {
+  (versions, steps) = history_of(branches)
   for step in steps { expect_only_fits_its_own(step, versions) }
+}
+
+const sector_size = 512
+
+type InPage = Int where 0 <= it < page_size
+type Sector = Int where 0 <= it < page_size / sector_size
+
+// Something that happens to page 0.
+type Damage =
+  | flipped(from_end: InPage, bit: u8)
+  | sector_filled(Sector, byte: u8)
+  | all_filled(byte: u8)
+  | cut_short(by: InPage)
+  | misplaced  // page 1 is written over it
+
+fn Damage.done_to(self, take pages: List<u8>) -> List<u8> {
+  match self {
+    :flipped(from_end, bit) => pages[page_size - 1 - from_end] ^= 1 << (bit % 8)
+    :sector_filled(sector, byte) => pages[sector * sector_size..][..sector_size].fill(byte)
+    :all_filled(byte) => pages[..page_size].fill(byte)
+    :cut_short(by) => pages.truncate(page_size - 1 - by)
+    :misplaced => pages.copy_items(page_size, 0, page_size)
+  }
+
+  pages
+}
+
+// The page still shows its version, if it has kept either its checksum or all that that covers.
+fn Damage.is_slight(self) -> Bool { self is :flipped(_, _) | :sector_filled(0..=6, _) }
+
+test "however page 0 is damaged, a journal is only used if the page shows that it belongs" (
+  branches: FewBranches,
+  damage: Damage,
+) {
+  set_time_limit(120s)
+  (versions, steps) = history_of(branches)
+  for step in steps {
+    for version in versions {
+      if (version == step.before or version == step.after) and damage.is_slight() {
+        expect_finished(damage.done_to(version.pages), step)
+      } else {
+        expect_refused(damage.done_to(version.pages), step.journal)
+      }
+    }
+  }
 }
 
 test "versions that have the same header are told apart" {
@@ -252,14 +303,26 @@ test "a journal that doesn't belong isn't let in by damage to page 0" {
   expect_refused(backup, each(later.journal, other.journal))
 }
 
-test "a journal mends a page 0 that its checkpoint tore" {
+test "a journal mends a page 0 that its checkpoint tore, whichever sectors were written" {
+  set_time_limit(120s)
   arena.create("g")
   step = step_from(current_version(), ["ab"])
-  io.save("g/glossary.pages", concat([step.after.pages[..512], step.before.pages[512..]]))
-  io.save("g/glossary.journal", step.journal)
+  for written in 0..256 {
+    var torn = copy step.before.pages
+    for at in 0..page_size {
+      if ((written >> (at / sector_size)) & 1) == 1 { torn[at] = step.after.pages[at] }
+    }
 
-  expect saved_terms() == Set.of(["ab"])
-  expect try_edit([], 4) and current_version() == step.after
+    expect_finished(torn, step)
+  }
+}
+
+test "a journal mends a page 0 whose write stopped short, even inside its checksum" {
+  arena.create("g")
+  step = step_from(current_version(), ["ab"])
+  for written in [20, 512, 2048] + List.filled_by(20, left => page_size - left) {
+    expect_finished(concat([step.after.pages[..written], step.before.pages[written..]]), step)
+  }
 }
 
 test "a backup that's copied over the page file during an edit isn't mixed with it" {
