@@ -12,7 +12,8 @@ None.
    seen, survives a crash or a power cut.
 5. Commands that run at the same time act as if one ran after the other.
 6. A damaged page is reported, and is never used for an answer.
-7. A journal is only used with the version of the page file that it was written for.
+7. A journal is only used with the version of the page file that it was written for, even if page 0 is
+   damaged. A page 0 that a crash tore is mended by its own journal.
 8. A scan that nothing else stops exits with 0 just when its script is valid UTF-8 with no NUL, however
    the script arrives in pieces. It prints the same occurrences whatever its exit code.
 9. Any term that `add` accepts is printed by `list` as a line that `--from` reads back as that same
@@ -71,7 +72,8 @@ None.
 - A command keeps to the folder that it locked, even if that's moved. One that's still waiting for the
   lock goes on to the folder that has taken its place.
 - A journal that's beside another version of the page file, as after a backup is copied over it, stops
-  every command until the journal is removed. That isn't noticed if page 0 is damaged as well.
+  every command until the journal is removed. So does any journal, even the right one, if page 0 is cut
+  short, or is damaged both in its checksum and elsewhere.
 - The journal gets the page file's permissions. The folder may be a symbolic link, but its files can't.
 - If an edit is committed but can't be copied to the page file, as on a full disk, it succeeds with a
   warning. Readers see it through the journal, and the next edit finishes the copy.

@@ -52,6 +52,22 @@ move a copy of the backup into its place. Don't copy over the files of a glossar
 To feed one command's output to an edit, use `--from -`. With `xargs`, the two can wait for each
 other for ever.
 
+## When a journal is refused
+An edit that's cut off may leave `glossary.journal` beside `glossary.pages`. Readers see the edit through
+it, and the next edit finishes it. But if the page file's first page, page 0, doesn't show that the
+journal was written for it, every command that opens the glossary exits with 1, and changes neither file.
+
+| The message | What to do |
+|-|-|
+| `is for another version of its page file` | If you restored a backup, or the journal is another glossary's, remove the journal |
+| `page 0 fails its checksum` | Restore the whole folder from a backup. Removing the journal won't help |
+
+**The limits**
+- A damaged page 0 shows its version if it still has its checksum, which is its last four bytes, or all
+  the rest. A crash that leaves some of its sectors old and some new keeps the checksum of one or the
+  other, so the journal mends it. If it has lost both, as when a disk fills its last sector with zeros or
+  garbage, or the file ends inside it, even its own journal is refused.
+
 ## Loading a spreadsheet's export
 With `--from`, `add` and `remove` take each line's term from before its first tab. The rest of the line
 isn't stored. So a tab-separated export can be loaded as it is:
@@ -229,9 +245,11 @@ right positions, is only tested. So are the rules of `--loose` and `--words`.
 journal was written for this version of the page file. It's proved that no page enters the cache, and
 no journal is copied to the page file, without its check. The checks themselves are only tested.
 
-The journal's check lets any journal pass if the page file's first page is damaged, since a crash can
-leave it so. It also passes journals from before that check was added. In either case, a journal that
-doesn't belong can give wrong scans, and the next edit writes it over the glossary.
+It's also proved that a write of page 0 that stops at any byte leaves a page that shows one of its two
+versions. That its journal then mends it is only tested, as are tears that keep any mix of sectors.
+
+The journal's check passes journals from before that check was added. One that doesn't belong can give
+wrong scans, and the next edit writes it over the glossary.
 
 **Only tested**
 - Edits are all or nothing, and last, under simulated kills, power cuts and disk failures. That

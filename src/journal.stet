@@ -11,6 +11,7 @@
 import io
 import ./page {
   Damaged, PageNumber, blank_page, checksum_of, offset_of, page_size, seal, sealed_number,
+  was_sealed_with,
 }
 
 // The end mark is a page with a number that no real page has.
@@ -147,15 +148,23 @@ pub fn open(folder: io.Folder) -> Journal? {
   Journal { file, positions, old_page_count: page.load_le32(4), old_version: page.load_le32(8) }
 }
 
-// Fails unless the page file is the version from before this edit, or the edit is being copied to
-// it.
+// Fails unless page 0 shows that the page file is the version from before this edit, or that the
+// edit is being copied to it. A checkpoint that's cut off may have torn that page.
 pub fn Journal.check_belongs_to(self, pages: io.File) {
-  var page = blank_page()
-  if read_sealed(pages, 0, edit page) != 0 { return }  // A checkpoint that's cut off may tear it.
+  if @old_version == unknown_version { return }
 
-  version = checksum_of(page)
-  if version == @old_version or @old_version == unknown_version { return }
-  if @read(0, edit page) and version == checksum_of(page) { return }
+  var found = blank_page(), newer = blank_page()
+  if pages.read_at(offset_of(0), edit found) == page_size {
+    if was_sealed_with(found, @old_version) { return }
+    if @read(0, edit newer) and was_sealed_with(found, checksum_of(newer)) { return }
+  }
+
+  if sealed_number(found) != 0 {
+    fail Damaged {
+      problem: "page 0 fails its checksum, and doesn't show that {journal_name} was written for it",
+    }
+  }
+
   fail Damaged {
     problem: "{journal_name} is for another version of its page file. If you restored a backup that has no journal, remove this one",
   }

@@ -54,6 +54,27 @@ pub fn sealed_number(page: [u8]) -> PageNumber? {
   page.load_le32(number_at)
 }
 
+// Whether a page was sealed with this checksum, even if it has been damaged since. It shows that
+// for as long as it has either the checksum or all the bytes that the checksum covers.
+pub fn was_sealed_with(page: [u8], checksum: u32) -> Bool {
+  require page.size == page_size
+
+  // A page that's intact answers to its own checksum, and to no other.
+  claim if sealed_number(page) is not none { result == (checksum == checksum_of(page)) }
+
+  checksum == checksum_of(page) or checksum == crc.crc32c(0, page[..checksum_at])
+}
+
+// If a write stops at any byte, the page still shows that it's one of its two versions.
+pub proof fn torn_pages_are_known(before: [u8], after: [u8], written: Int) {
+  require before.size == page_size, sealed_number(before) is not none
+  require after.size == page_size, sealed_number(after) is not none
+  require 0 <= written <= page_size
+
+  spec torn = after[..written] + before[written..]
+  claim was_sealed_with(torn, checksum_of(before)) or was_sealed_with(torn, checksum_of(after))
+}
+
 test "a sealed page gives its number back, until any byte changes" (
   number: PageNumber,
   position: u16,
