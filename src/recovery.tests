@@ -5,7 +5,7 @@ import ./arena
 import ./audit
 import ./edits { Term }
 import ./model { Word }
-import ./page { Damaged, page_size }
+import ./page { Damaged, page_size, payload_size, seal }
 import ./pager { Location }
 import ./scan { Scanner }
 import ./tree
@@ -301,6 +301,24 @@ test "a journal that doesn't belong isn't let in by damage to page 0" {
 
   backup[100] ^= 1
   expect_refused(backup, each(later.journal, other.journal))
+}
+
+// The journal as the first version wrote it, with nothing in its end mark after the two counts.
+fn without_version(take journal: List<u8>) -> List<u8> {
+  edit mark = journal[journal.size - page_size..]
+  mark[8..payload_size].fill(0)
+  seal(edit mark, 0xffff_ffff)
+  journal
+}
+
+test "a backup that's restored beside a journal from the first version isn't mixed with it" {
+  arena.create("g")
+  backup = step_from(current_version(), ["ab", long_term]).after
+  later = step_from(step_from(backup, [long_term]).after, ["a"])
+  expect_refused(backup.pages, without_version(later.journal))
+
+  io.remove("g/glossary.journal")
+  expect saved_terms() == backup.terms
 }
 
 test "a journal mends a page 0 that its checkpoint tore, whichever sectors were written" {
