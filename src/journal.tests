@@ -6,9 +6,8 @@ fn folder() -> io.Folder { io.Folder.open_to_edit("g") }
 fn page_of(byte: u8) -> List<u8> { List.filled(page_size, byte) }
 
 // Makes a page file of two pages, and a draft that changes the second and adds a third.
-fn draft_edit() -> Journal {
+fn draft_edit(take first: List<u8> = page_of(1)) -> Journal {
   io.make_folders("g")
-  var first = page_of(1)
   seal(edit first, 0)
   io.save("g/pages", first + page_of(2))
   var draft = start_draft(folder(), 2, checksum_of(first))
@@ -72,11 +71,20 @@ test "a damaged journal is reported, and none of it is copied" {
   expect first_bytes() == [1, 2]
 }
 
-test "a journal from before versions were recorded is still finished" {
-  var draft = draft_edit()
-  draft.old_version = unknown_version
+test "a page 0 whose checksum happens to be 0 is a version like any other" {
+  var first = page_of(1)
+  first.store_le32(4, 0xe125_320f)
+  draft = draft_edit(first)
+  expect draft.old_version == 0
   draft.commit(folder())
 
+  own = io.read("g/pages")
+  var other = page_of(3)
+  seal(edit other, 0)
+  io.save("g/pages", other + page_of(2))
+  expect recover() fails Damaged { .. }
+
+  io.save("g/pages", own)
   recover()
   expect first_bytes() == [1, 7, 8]
 }

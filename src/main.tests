@@ -5,6 +5,7 @@ import server/scenarios {
 }
 import shlex
 import ./model { Flags, OddLetter, OddWord, Palette, Passage, Phrase, WideWord, Word }
+import ./page { payload_size, seal }
 
 // Runs a test's commands on a machine that has an empty glossary in the folder g.
 fn with_glossary(scene: fn()) {
@@ -874,6 +875,20 @@ test "another glossary's journal stops every command, even if page 0 is damaged"
       pages,
       journal_left_by("other", "add Ash"),
       "page 0 fails its checksum, and doesn't show that glossary.journal was written for it",
+    )
+  })
+}
+
+test "a journal that records no version stops every command, which says what to do" with scenarios {
+  with_glossary(() => {
+    var older = journal_left_by("g", "add he she")
+    edit mark = older[older.size - 4096..]
+    mark[8..payload_size].fill(0)
+    seal(edit mark, 0xffff_ffff)
+    expect_every_command_stops(
+      read_file_bytes("g/glossary.pages") else panic("it was just created"),
+      older,
+      "glossary.journal doesn't record which page file it's for. Finish its edit with the version of this program that began it, or remove the journal if you restored a backup",
     )
   })
 }

@@ -303,10 +303,11 @@ test "a journal that doesn't belong isn't let in by damage to page 0" {
   expect_refused(backup, each(later.journal, other.journal))
 }
 
-// The journal as the first version wrote it, with nothing in its end mark after the two counts.
-fn without_version(take journal: List<u8>) -> List<u8> {
+// The journal as an earlier program wrote it, whose end mark had only this many fields. The first
+// two are counts, and the third is the version.
+fn with_fields(count: Int, take journal: List<u8>) -> List<u8> {
   edit mark = journal[journal.size - page_size..]
-  mark[8..payload_size].fill(0)
+  mark[4 * count..payload_size].fill(0)
   seal(edit mark, 0xffff_ffff)
   journal
 }
@@ -315,10 +316,25 @@ test "a backup that's restored beside a journal from the first version isn't mix
   arena.create("g")
   backup = step_from(current_version(), ["ab", long_term]).after
   later = step_from(step_from(backup, [long_term]).after, ["a"])
-  expect_refused(backup.pages, without_version(later.journal))
+  expect_refused(backup.pages, with_fields(2, later.journal))
 
   io.remove("g/glossary.journal")
   expect saved_terms() == backup.terms
+}
+
+test "an older journal is used as today's is if it records a version, and otherwise never" (
+  branches: FewBranches,
+  damage: Damage,
+) {
+  set_time_limit(120s)
+  (versions, steps) = history_of(branches)
+  for step in steps {
+    expect_only_fits_its_own(Step { ..step, journal: with_fields(3, step.journal) }, versions)
+    for version in versions {
+      expect_refused(version.pages, with_fields(2, step.journal))
+      expect_refused(damage.done_to(version.pages), with_fields(2, step.journal))
+    }
+  }
 }
 
 test "a journal mends a page 0 that its checkpoint tore, whichever sectors were written" {
