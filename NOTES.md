@@ -74,6 +74,8 @@ None.
 - A journal that's beside another version of the page file, as after a backup is copied over it, stops
   every command until the journal is removed. So does any journal, even the right one, if page 0 is cut
   short, or is damaged both in its checksum and elsewhere.
+- A journal that records no version, as the first version of the program wrote them, stops every command
+  too, even beside its own page file.
 - The journal gets the page file's permissions. The folder may be a symbolic link, but its files can't.
 - If an edit is committed but can't be copied to the page file, as on a full disk, it succeeds with a
   warning. Readers see it through the journal, and the next edit finishes the copy.

@@ -60,6 +60,7 @@ journal was written for it, every command that opens the glossary exits with 1, 
 | The message | What to do |
 |-|-|
 | `is for another version of its page file` | If you restored a backup, or the journal is another glossary's, remove the journal |
+| `doesn't record which page file it's for` | The first version of this program left it. Finish the edit by running it again with that version. But if you restored a backup, remove the journal |
 | `page 0 fails its checksum` | Restore the whole folder from a backup. Removing the journal won't help |
 
 **The limits**
@@ -247,9 +248,6 @@ no journal is copied to the page file, without its check. The checks themselves 
 
 It's also proved that a write of page 0 that stops at any byte leaves a page that shows one of its two
 versions. That its journal then mends it is only tested, as are tears that keep any mix of sectors.
-
-The journal's check passes journals from before that check was added. One that doesn't belong can give
-wrong scans, and the next edit writes it over the glossary.
 
 **Only tested**
 - Edits are all or nothing, and last, under simulated kills, power cuts and disk failures. That

@@ -17,8 +17,9 @@ import ./page {
 // The end mark is a page with a number that no real page has.
 const end_mark: PageNumber = 0xffff_ffff
 
-// Journals from before versions were recorded have this in place of one.
-const unknown_version = 0
+// The first journals recorded no version, and have zeros in its place. A real version may be 0 too,
+// so the end mark now has this after it.
+const has_version = 1
 
 // A draft, or a committed journal.
 pub type Journal {
@@ -93,6 +94,7 @@ pub fn Journal.commit(take self, folder: io.Folder) {
   mark.store_le32(0, count)
   mark.store_le32(4, @old_page_count)
   mark.store_le32(8, @old_version)
+  mark.store_le32(12, has_version)
   seal(edit mark, end_mark)
   @file.write_at(offset_of(count), mark)
   @file.sync()
@@ -145,14 +147,19 @@ pub fn open(folder: io.Folder) -> Journal? {
     fail Damaged { problem: "the journal's end mark doesn't match its pages" }
   }
 
-  Journal { file, positions, old_page_count: page.load_le32(4), old_version: page.load_le32(8) }
+  old_version = page.load_le32(8)
+  if old_version == 0 and page.load_le32(12) != has_version {
+    fail Damaged {
+      problem: "{journal_name} doesn't record which page file it's for. Finish its edit with the version of this program that began it, or remove the journal if you restored a backup",
+    }
+  }
+
+  Journal { file, positions, old_page_count: page.load_le32(4), old_version }
 }
 
 // Fails unless page 0 shows that the page file is the version from before this edit, or that the
 // edit is being copied to it. A checkpoint that's cut off may have torn that page.
 pub fn Journal.check_belongs_to(self, pages: io.File) {
-  if @old_version == unknown_version { return }
-
   var found = blank_page(), newer = blank_page()
   if pages.read_at(offset_of(0), edit found) == page_size {
     if was_sealed_with(found, @old_version) { return }
