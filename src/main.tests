@@ -801,6 +801,20 @@ test "with any options, a line's occurrences are printed by the time that it end
   })
 }
 
+test "a first line of one character is answered before any more input comes" with scenarios {
+  flags = each(model.all_flags())
+  with_glossary(() => {
+    expect run_command("g add X").exit_code == 0
+    scan = start_command("g scan {flags.arguments()}")
+    scan.type_bytes("X\n")
+    wait(1s)
+    expect scan.stdout() == if flags.loose { "1:1\t0\tX\tX\n" } else { "1:1\t0\tX\n" }
+
+    scan.close_input()
+    expect scan.wait_for_exit(1m) == 0
+  })
+}
+
 test "a scan that meets a damaged page prints no line that the whole scan wouldn't" with scenarios {
   set_time_limit(120s)
   flags = each(model.all_flags())
