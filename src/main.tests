@@ -585,17 +585,24 @@ test "after any edits, a scan of any bytes prints what a search for each term wo
   })
 }
 
-// The program gets each piece in a read of its own.
-fn scan_in_pieces(script: [u8], piece_size: Int, options: Str = "") -> CommandResult {
-  scan = start_command("g scan {options}")
+// The program gets each piece in a read of its own. Before the next, it has to have printed the
+// occurrences of each line that has ended.
+fn expect_scan_in_pieces(terms: Set<Text>, script: [u8], piece_size: Int, flags: Flags? = none) {
+  expected = expected_scan(terms, script, flags)
+  scan = start_command("g scan {flags?.arguments() else ""}")
+  var ended_lines = 0
   for piece in script.chunks(piece_size) {
     scan.type_bytes(piece)
     wait(1s)
+    ended_lines += piece.count(byte => byte == '\n')
+    due = expected.stdout.lines()
+      .count(row => row.cut(':').0.to_int() is some(line) and line <= ended_lines)
+    expect scan.stdout().count("\n") >= due
   }
 
   scan.close_input()
   exit_code = scan.wait_for_exit(1m) else panic("its input has ended")
-  CommandResult { exit_code, stdout: scan.stdout(), stderr: scan.stderr() }
+  expect CommandResult { exit_code, stdout: scan.stdout(), stderr: scan.stderr() } == expected
 }
 
 // Each is wrong in its own way, at least until more bytes follow.
@@ -633,7 +640,7 @@ test "a scan succeeds just when its script is plain UTF-8, however that arrives"
   with_glossary(() => {
     expect run_command("g add a é魔 🐉").exit_code == 0
     for script in [concat([plain]), concat([plain, rest])] {
-      expect scan_in_pieces(script, piece_size) == expected_scan(Set.of(["a", "é魔", "🐉"]), script)
+      expect_scan_in_pieces(Set.of(["a", "é魔", "🐉"]), script, piece_size)
     }
   })
 }
@@ -783,8 +790,7 @@ test "with any options, a scan sees each edit, and prints what trying each term 
       _ = terms.swap_remove(known[0])
     }
 
-    expect scan_in_pieces(script, piece_size, flags.arguments())
-      == expected_scan(terms, script, flags)
+    expect_scan_in_pieces(terms, script, piece_size, flags)
   })
 }
 
@@ -812,6 +818,25 @@ test "a first line of one character is answered before any more input comes" wit
 
     scan.close_input()
     expect scan.wait_for_exit(1m) == 0
+  })
+}
+
+test "however a script begins, each line is answered by its end, and a mark is still noticed"
+    with scenarios {
+  set_time_limit(120s)
+  flags = each(
+    Flags { loose: false, words: false, longest: false },
+    Flags { loose: true, words: true, longest: true },
+  )
+  bytes: List<u8> = ['X', '\n', 0xef, 0xbb, 0xbf, 0xfe, 0xff]
+  first = each(bytes)
+  with_glossary(() => {
+    expect run_command("g add X").exit_code == 0
+    for second in bytes {
+      for third in bytes {
+        expect_scan_in_pieces(Set.of(["X"]), [first, second, third, 'X', '\n'], 1, flags)
+      }
+    }
   })
 }
 
