@@ -25,6 +25,7 @@ None.
 12. An export that isn't refused makes the same edit, with the same summary, as a file of its first
     column alone.
 13. A file of terms with no tab in it is read exactly as it was before exports were taken.
+14. No occurrence waits past the end of its line to be printed, with or without options.
 
 ## Other rules that a user would notice
 - A plain scan matches exact bytes, even inside a word. Case, accents and Unicode normalization all
@@ -37,7 +38,7 @@ None.
 - `--longest` drops an occurrence that lies wholly inside a longer one that the other options keep.
 - A byte that isn't valid UTF-8 matches nothing, not even U+FFFD, and isn't a word character.
 - With any of those options, a line may wait for more of the script: for the next character, and with
-  `--longest` until no longer term could cover it. None waits past the end of its line.
+  `--longest` until no longer term could cover it.
 - A term is non-empty UTF-8 text with no line break, so no occurrence spans two lines.
 - In a file of terms, a line's term is what comes before its first tab. CR LF and all the byte-order
   marks at a line's start are dropped. A line whose term is then blank is skipped. Blank means only

@@ -260,6 +260,7 @@ versions. That its journal then mends it is only tested, as are tears that keep 
 - The whole program agrees with a slow model: on generated edits and scripts, including invalid
   UTF-8, and on a million terms. So do the links of all 16,384 glossaries whose terms have up to
   three letters, each an a or a b.
+- A scan prints each occurrence by the time that its line ends, without waiting for more input.
 - With each mix of options, a scan prints what trying every term at every place would: on generated
   terms and scripts that arrive in pieces, after edits, and on a million terms. It writes nothing,
   its memory doesn't grow, and a damaged page makes it print no wrong line.

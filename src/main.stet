@@ -204,17 +204,25 @@ fn print_by_reading(
   )
 }
 
+// Reads no further than the first byte that differs, since the writer may be waiting for an answer.
+fn begins_with(edit input: io.Reader, mark: [u8]) -> Bool {
+  for at, byte in mark {
+    _ = input.fill(at + 1)
+    if input.buffered().get(at) != byte { return false }
+  }
+
+  true
+}
+
 fn scan_script(location: Location, script: Path?, reading: Reading) {
   var input = io.reader_or_stdin(script)
-  _ = input.fill(3)
-  start = input.buffered()
 
   // No term would be found in it, and the script would seem to have passed.
-  if start.starts_with([0xff, 0xfe]) or start.starts_with([0xfe, 0xff]) {
+  if begins_with(edit input, [0xff, 0xfe]) or begins_with(edit input, [0xfe, 0xff]) {
     fail BadInput { problem: "the script is in UTF-16, so convert it to UTF-8" }
   }
 
-  has_byte_order_mark = start.starts_with("\u{feff}")
+  has_byte_order_mark = begins_with(edit input, "\u{feff}")
   var nodes = arena.open_to_read(location), checker = encoding.Checker.new()
   if reading == Reading {} {
     print_exact(edit nodes, edit input, edit checker, has_byte_order_mark)
