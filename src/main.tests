@@ -1,7 +1,7 @@
 // These tests run the real main on a simulated machine.
 import server/scenarios {
-  CommandResult, check_all_or_nothing, check_concurrent, power_loss, read_file_bytes, run_command,
-  start_command, wait, write_file,
+  CommandResult, HostProcess, check_all_or_nothing, check_concurrent, power_loss, read_file_bytes,
+  run_command, start_command, wait, write_file,
 }
 import shlex
 import ./model { Flags, OddLetter, OddWord, Palette, Passage, Phrase, WideWord, Word }
@@ -1010,6 +1010,29 @@ test "a scan with options sees all of an edit that runs beside it, or none" with
   with_full_pages(
     () => check_concurrent(edit_command, "g scan script --loose --longest", reads: reads)
   )
+}
+
+const waiting = "glossary: waiting for another command on this glossary\n"
+
+// Starts a scan that holds the glossary until its input is closed.
+fn start_stalled_scan() -> HostProcess {
+  scan = start_command("g scan")
+  scan.type_bytes("ushers\n")
+  wait(1s)
+  scan
+}
+
+test "an edit that waits behind a scan says only that it's waiting" with scenarios {
+  with_glossary(() => {
+    scan = start_stalled_scan()
+    add = start_command("g add he")
+    wait(12s)
+    expect add.stderr() == waiting
+
+    scan.close_input()
+    expect add.wait_for_exit(1m) == 0
+    expect run_command("g list") == prints("he\n")
+  })
 }
 
 test "two creations at once make one glossary" with scenarios {
