@@ -49,6 +49,9 @@ claim never uses files except [
   io.File.write_at,
 ]
 
+// If a lock's wait has no limit, the library soon tells the user to end the command that has it.
+claim before io.Folder.lock(_, wait, _) { wait != forever }
+
 // Keeps a glossary in a folder, and finds its terms in scripts.
 data Options {
   folder: cli.File,

@@ -9,10 +9,26 @@ import ./page { payload_size, seal }
 
 // Runs a test's commands on a machine that has an empty glossary in the folder g.
 fn with_glossary(scene: fn()) {
-  scenarios.run(main, autostart: false, other_programs: _ => older_add(), () => {
+  scenarios.run(main, autostart: false, other_programs: other_program, () => {
     expect run_command("g create") == CommandResult {}
     scene()
   })
+}
+
+fn other_program(name: Str) -> u8 {
+  match name {
+    "holder" => hold_glossary() catch _ { return 1 }
+    "swapper" => _ = io.swap("g", "other") catch _ { return 1 }
+    else => return older_add()
+  }
+
+  0
+}
+
+// Keeps g to itself, as a long edit does, until its input ends.
+fn hold_glossary() {
+  _lock = io.lock("g/")
+  _ = io.read_stdin()
 }
 
 // A program that adds its input to g as one term, even one that `add` no longer takes.
@@ -1014,17 +1030,11 @@ test "a scan with options sees all of an edit that runs beside it, or none" with
 
 const waiting = "glossary: waiting for another command on this glossary\n"
 
-// Starts a scan that holds the glossary until its input is closed.
-fn start_stalled_scan() -> HostProcess {
-  scan = start_command("g scan")
-  scan.type_bytes("ushers\n")
-  wait(1s)
-  scan
-}
-
 test "an edit that waits behind a scan says only that it's waiting" with scenarios {
   with_glossary(() => {
-    scan = start_stalled_scan()
+    scan = start_command("g scan")
+    scan.type_bytes("ushers\n")
+    wait(1s)
     add = start_command("g add he")
     wait(12s)
     expect add.stderr() == waiting
@@ -1032,6 +1042,56 @@ test "an edit that waits behind a scan says only that it's waiting" with scenari
     scan.close_input()
     expect add.wait_for_exit(1m) == 0
     expect run_command("g list") == prints("he\n")
+  })
+}
+
+fn start_holder() -> HostProcess {
+  holder = start_command("", program: "holder")
+  wait(500ms)
+  holder
+}
+
+test "any command says once that it's waiting, after 10 s, and then does just as it would have"
+    with scenarios {
+  set_time_limit(120s)
+  command = each("create", "add he", "remove she", "scan script", "list", "check", "stats")
+  held_for = each(9s, 11s, 2m)
+  with_glossary(() => {
+    write_file("script", "ushers")
+    expect run_command("other create").exit_code == 0
+    for folder in ["g", "other"] { expect run_command("{folder} add she").exit_code == 0 }
+    usual = run_command("other {command}")
+
+    holder = start_holder()
+    waiter = start_command("g {command}")
+    wait(held_for)
+    notice = if held_for > 10s { waiting } else { "" }
+    expect waiter.exit_code() is none and waiter.stderr() == notice
+
+    holder.close_input()
+    expect waiter.wait_for_exit(1m) == Int(usual.exit_code)
+    expect waiter.stdout() == usual.stdout and waiter.stderr() == notice + usual.stderr
+  })
+}
+
+test "a wait that goes on at a folder that took the first one's place counts as one"
+    with scenarios {
+  with_glossary(() => {
+    expect run_command("other create").exit_code == 0
+    first = start_holder()
+    waiter = start_command("g add he")
+    wait(each(6s, 12s))
+
+    expect run_command("", program: "swapper").exit_code == 0
+    second = start_holder()
+    first.close_input()
+    for pause in [5s, 30s] {
+      wait(pause)
+      expect waiter.stderr() == waiting
+    }
+
+    second.close_input()
+    expect waiter.wait_for_exit(1m) == 0
   })
 }
 
