@@ -49,6 +49,9 @@ missed in silence.
 To back up a glossary, copy its whole folder between edits. To restore it, move the folder aside and
 move a copy of the backup into its place. Don't copy over the files of a glossary that's in use.
 
+An edit waits for any other command on its glossary, and a reader waits for an edit. After about 10 s,
+the one that's waiting says so on standard error, just once, and goes on waiting.
+
 To feed one command's output to an edit, use `--from -`. With `xargs`, the two can wait for each
 other for ever.
 
@@ -252,7 +255,8 @@ versions. That its journal then mends it is only tested, as are tears that keep 
 **Only tested**
 - Edits are all or nothing, and last, under simulated kills, power cuts and disk failures. That
   includes edits that spill or reuse slots, and faults during the recovery from earlier ones.
-- Commands that run at once act as if one ran after the other, even if their folder is replaced.
+- Commands that run at once act as if one ran after the other, even if their folder is replaced. One
+  that has to wait says so once, after 10 s.
 - An edit reads and writes only a few pages unless many nodes end with a beginning of its term, and
   an edit that changes nothing writes nothing.
 - The counts that edits and `stats` print, `list`, and that freed slots are used again.

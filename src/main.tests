@@ -1074,6 +1074,18 @@ test "any command says once that it's waiting, after 10 s, and then does just as
   })
 }
 
+test "a command keeps waiting for over an hour, and says no more" with scenarios {
+  set_time_limit(120s)
+  with_glossary(() => {
+    holder = start_holder()
+    waiter = start_command("g check")
+    wait(70m)
+    holder.close_input()
+    expect waiter.wait_for_exit(1m) == 0
+    expect waiter.stdout() == "ok\n" and waiter.stderr() == waiting
+  })
+}
+
 test "a wait that goes on at a folder that took the first one's place counts as one"
     with scenarios {
   with_glossary(() => {

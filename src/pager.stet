@@ -38,10 +38,37 @@ pub type Pager {
   clock_hand: Size = 0,
 }
 
+const patience = 10s
+
+// Each try at a lock begins by polling it often, so the later tries are long.
+const later_try = 1h
+
+// A command's wait for other commands, which it mentions once if that goes on.
+type Wait { since: MonotonicTime, was_mentioned: Bool = false }
+
+fn Wait.new() -> Wait { Wait { since: Clock.monotonic() } }
+
+// Locks a folder, however long that takes.
+fn Wait.lock(edit self, folder: io.Folder, is_shared: Bool) -> io.Lock {
+  loop {
+    left = patience - (Clock.monotonic() - @since)
+    limit = if @was_mentioned { later_try } else { left.clamp(0s, patience) }
+    return folder.lock(limit, shared: is_shared) catch io.Error { reason: :busy, .. } {
+      if not @was_mentioned {
+        Log.line("glossary: waiting for another command on this glossary")
+      }
+
+      @was_mentioned = true
+      continue
+    }
+  }
+}
+
 // Makes the folder if it's missing, and a page file in it that has these pages.
 pub fn create(path: Path, take pages: List<List<u8>>) {
   folder = io.Folder.open_or_create(path)
-  _lock = folder.lock()
+  var wait = Wait.new()
+  _lock = wait.lock(folder, is_shared: false)
   if folder.exists(journal.journal_name) { fail FolderProblem.already_exists }
 
   for number in 0..pages.size { seal(edit pages[number], u32(number)) }
@@ -52,9 +79,10 @@ pub fn create(path: Path, take pages: List<List<u8>>) {
 
 // Locks the folder that's at a path. If another takes its place during the wait, it locks that one.
 fn lock_folder(path: Path, is_edit: Bool) -> (io.Folder, io.Lock) {
+  var wait = Wait.new()
   loop {
     folder = if is_edit { io.Folder.open_to_edit(path) } else { io.Folder.open_to_read(path) }
-    lock = folder.lock(shared: not is_edit)
+    lock = wait.lock(folder, is_shared: not is_edit)
     if folder.stat() is some(locked) and io.stat(path) is some(now) and now.is_same_file(locked) {
       return (folder, lock)
     }
