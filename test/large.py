@@ -95,8 +95,12 @@ assert run("scan", "script") == search(terms, script)
 assert run("check") == "ok\n"
 assert run("list").splitlines() == sorted(terms)
 
-# The rest go by an export, one of whose rows takes many reads.
-rows = [f"{term}\t{term.upper()}\tnote {number}\r" for number, term in enumerate(terms)]
+# The rest go by an export, one of whose rows takes many reads. An open quote at its end stops it.
+rows = [f'{term}\t{term.upper()}\t"note ""{number}"""\r' for number, term in enumerate(terms)]
+save("open", rows + ['Elixir\t"Restores:'])
+refused = subprocess.run([PROGRAM, "g", "remove", "--from", "open"], capture_output=True)
+assert refused.returncode == 2
+assert refused.stderr.decode().startswith(f"glossary: line {len(rows) + 1} has a quoted cell")
 save("rest", ["\t" + "long note\t" * 1_000_000] + rows)
 assert run("remove", "--from", "rest").startswith(f"terms removed {len(terms)}, not there 0,")
 assert run("stats").startswith("terms 0\nnodes 1\n")

@@ -30,6 +30,22 @@ printf '1:2\t1\tshe\n1:3\t2\the\n1:3\t2\thers\n' > expected
 echo ushers | expect_exit 0 "$PROGRAM" terms scan
 diff expected out
 
+# A line is answered while its pipe is still open, and an edit that it holds up says so.
+expect_exit 0 "$PROGRAM" slow create
+expect_exit 0 "$PROGRAM" slow add X
+mkfifo lines answers notices
+"$PROGRAM" slow scan < lines > answers &
+exec 3> lines 4< answers
+echo X >&3
+timeout 60 head -n 1 <&4 > out
+expect_text out "1:1"
+"$PROGRAM" slow add Y 2> notices > summary 3>&- &
+timeout 60 head -n 1 notices > err
+expect_text err "glossary: waiting for another command on this glossary"
+exec 3>&- 4<&-
+wait
+expect_text summary "terms added 1,"
+
 # Edits at the same time take turns, and none is lost.
 for number in 1 2 3 4 5 6 7 8; do "$PROGRAM" terms add "term $number" > /dev/null & done
 wait
