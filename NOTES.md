@@ -1,7 +1,11 @@
 # Notes
 
 ## Open questions about the spec
-None.
+- **Should today's edits first stamp a page file that only the first version has edited?** Such a file
+  has no random stamp in page 0, so two of them with the same header count as one version, which falls
+  short of rule 7. Say that the first version removed one term and added another after a backup, and
+  neither changed any nodes. If today's first edit then leaves its journal, that's taken for the backup's
+  too. Stamping would take a commit of its own before that edit, so for now README.md gives the limit.
 
 ## Rules that must always hold
 1. A scan with no option finds exactly the occurrences that a search for each term would, overlaps

@@ -71,6 +71,9 @@ journal was written for it, every command that opens the glossary exits with 1, 
   the rest. A crash that leaves some of its sectors old and some new keeps the checksum of one or the
   other, so the journal mends it. If it has lost both, as when a disk fills its last sector with zeros or
   garbage, or the file ends inside it, even its own journal is refused.
+- Page files that only the first version has edited are told apart by their headers alone. So the journal
+  of this version's first edit to one also passes for another with the same header, such as a backup with
+  as many terms and nodes, and scans can then be wrong. Restoring whole folders avoids that.
 
 ## Loading a spreadsheet's export
 With `--from`, `add` and `remove` take each line's term from before its first tab. The rest of the line
@@ -250,7 +253,8 @@ journal was written for this version of the page file. It's proved that no page 
 no journal is copied to the page file, without its check. The checks themselves are only tested.
 
 It's also proved that a write of page 0 that stops at any byte leaves a page that shows one of its two
-versions. That its journal then mends it is only tested, as are tears that keep any mix of sectors.
+versions. That its journal then mends it is only tested, as are tears that keep any mix of sectors, and
+that a journal is refused if it records no version or a damaged page 0 doesn't show that it belongs.
 
 **Only tested**
 - Edits are all or nothing, and last, under simulated kills, power cuts and disk failures. That

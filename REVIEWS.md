@@ -63,7 +63,7 @@ once, a 200 MB row, links, pipes, closed standard streams, terms that look like 
 appended to its own script.
 
 ### Bugs
-Just one, and it's small.
+Just one, and it's small. It has since been fixed.
 1. **A first line of one character is held back.** After `add X`, run
    `(echo X; sleep 5) | glossary g scan --words`. It should print `1:1	0	X` at once, since NOTES.md
    says that no line waits past the end of its line. It printed nothing until the input ended. The same
@@ -72,6 +72,7 @@ Just one, and it's small.
 
 ### For the owner to decide
 Each of these follows from a limit that README.md or NOTES.md names, and could hurt a user.
+The first two have since been fixed.
 - **A quoted cell gives wrong terms, with no warning.** Spreadsheets often quote a cell that has a line
   break or a quotation mark. I took a row for Elixir whose note was `"Restores:`, `HP` and `and MP"`, on
   three lines. `add --from` also added `HP` and `and MP"`, and `remove --from` with just that row
@@ -107,10 +108,12 @@ I read the code, and tried the built program. It gave no wrong answer in any of 
   Also glossaries that three earlier versions left when killed, and README.md's way to cut down old rows.
 
 ### Bugs
-I found no new one. The last review's, the first line that's held back, is still there.
+I found no new one. The last review's, the first line that's held back, was still there, and has
+since been fixed.
 
 ### For the owner to decide
 Each of these could hurt a user, though an owner could fairly want it.
+The journal with no version and the waiting command's message have since been fixed.
 - **A backup made of hard links changes with the glossary.** README.md says to copy the whole folder,
   and NOTES.md only rules out symbolic links. After `add Mana`, `cp -al g backup` and `g remove Mana`,
   a scan of `backup` missed Mana, and exited with 0. The two folders don't share a lock either. When I
