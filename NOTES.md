@@ -77,8 +77,9 @@
 - A command keeps to the folder that it locked, even if that's moved. One that's still waiting for the
   lock goes on to the folder that has taken its place.
 - A journal that's beside another version of the page file, as after a backup is copied over it, stops
-  every command until the journal is removed. So does any journal, even the right one, if page 0 is cut
-  short, or is damaged both in its checksum and elsewhere.
+  every command until the journal is removed.
+- If page 0 is cut short, or is damaged both in its checksum and elsewhere, not even its own journal
+  mends it, and every command reports the damage.
 - A journal that records no version, as the first version of the program wrote them, stops every command
   too, even beside its own page file.
 - The journal gets the page file's permissions. The folder may be a symbolic link, but its files can't.
