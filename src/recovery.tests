@@ -264,8 +264,12 @@ fn Damage.done_to(self, take pages: List<u8>) -> List<u8> {
   pages
 }
 
-// The page still shows its version, if it has kept either its checksum or all that that covers.
-fn Damage.is_slight(self) -> Bool { self is :flipped(_, _) | :sector_filled(0..=6, _) }
+// Page 0 still shows its version, if it has kept either its checksum or all that that covers.
+fn is_recognizable(damaged: [u8], intact: [u8]) -> Bool {
+  at = page_size - 4
+  damaged.size >= page_size
+    and (damaged[at..page_size] == intact[at..page_size] or damaged[..at] == intact[..at])
+}
 
 test "however page 0 is damaged, a journal is only used if the page shows that it belongs" (
   branches: FewBranches,
@@ -275,13 +279,23 @@ test "however page 0 is damaged, a journal is only used if the page shows that i
   (versions, steps) = history_of(branches)
   for step in steps {
     for version in versions {
-      if (version == step.before or version == step.after) and damage.is_slight() {
-        expect_finished(damage.done_to(version.pages), step)
+      damaged = damage.done_to(version.pages)
+      belongs = version == step.before or version == step.after
+      if belongs and is_recognizable(damaged, version.pages) {
+        expect_finished(damaged, step)
       } else {
-        expect_refused(damage.done_to(version.pages), step.journal)
+        expect_refused(damaged, step.journal)
       }
     }
   }
+}
+
+test "zeros in page 0's last sector hide its version, unless only its checksum was there" {
+  arena.create("g")
+  step = step_from(current_version(), ["a"])
+  zeros = Damage.sector_filled(7, 0)
+  expect_finished(zeros.done_to(step.before.pages), step)  // A new glossary has no stamp.
+  expect_refused(zeros.done_to(step.after.pages), step.journal)
 }
 
 test "versions that have the same header are told apart" {
