@@ -65,6 +65,22 @@ test "a glossary is created once, and begins empty" with scenarios {
   })
 }
 
+test "each command sees the edits before it, even with a cache of one page" with scenarios {
+  with_glossary(() => {
+    expect run_command("g add --cache-pages 1 -- she hers his he he --words")
+      == prints("terms added 5, already there 1, nodes made 16, links redirected 2\n")
+    expect run_command("g create") == refused(1, "that folder already has a glossary")
+    expect run_command("g scan - --cache-pages 1", input: "ushers\r\nthis --words")
+      == prints("1:2\t1\tshe\n1:3\t2\the\n1:3\t2\thers\n2:2\t9\this\n2:6\t13\t--words\n")
+    expect run_command("g scan --words --loose --words", input: "he\n")
+      == refused(2, "--words was given twice (see --help)")
+    expect run_command("g remove hers he her")
+      == prints("terms removed 2, not there 1, nodes freed 3, links redirected 1\n")
+    expect run_command("g stats") == prints("terms 3\nnodes 14\nfree slots 3\npages 2\n")
+    expect run_command("g check") == prints("ok\n")
+  })
+}
+
 test "whatever fails, a glossary is created whole or not at all" with scenarios {
   with_glossary(() => check_all_or_nothing("new create", reads: ["new stats"]))
 }
