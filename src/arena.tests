@@ -1,4 +1,5 @@
 import system { FakeDisk }
+import ./fixtures { location }
 import ./page { page_size }
 
 with Fs, Disk, FileInfo, FileControl = FakeDisk.new()
@@ -6,7 +7,7 @@ with Fs, Disk, FileInfo, FileControl = FakeDisk.new()
 type Step = allocate(Node) | update(choice: u8, Node) | free(choice: u8)
 type GaveUp {}
 
-fn location() -> Location { Location { folder: "g", cache_pages: 1 } }
+const one_page = 1  // With this cache, each page that's used pushes out the last.
 
 test "nodes keep their values, and freed slots are used before new ones" (edits: List<List<Step>>) {
   create("g")
@@ -16,7 +17,7 @@ test "nodes keep their values, and freed slots are used before new ones" (edits:
   filler = List<Step>.filled(slots_per_page - 3, :allocate(Node { letter: 'x' }))
   for steps in [filler] + edits {
     transact(
-      location(),
+      location(one_page),
       (edit arena) => for step in steps {
         match step {
           :allocate(new) => {
@@ -40,7 +41,7 @@ test "nodes keep their values, and freed slots are used before new ones" (edits:
       },
     )
 
-    var saved = open_to_read(location())
+    var saved = open_to_read(location(one_page))
     for id, expected in model { expect saved.get(id) == expected }
     expect saved.header.node_count == model.size + 1
     expect saved.header.slot_count == most_nodes + 1
@@ -50,7 +51,7 @@ test "nodes keep their values, and freed slots are used before new ones" (edits:
 test "an edit that fails saves nothing" {
   create("g")
   before = io.read("g/glossary.pages")
-  expect transact(location(), (edit arena) => {
+  expect transact(location(one_page), (edit arena) => {
     for _ in 0..300 { _ = arena.allocate(Node {}) }
     fail GaveUp {}
   }) fails GaveUp {}
@@ -61,12 +62,12 @@ test "an edit that fails saves nothing" {
 test "a page file that was cut short is reported" {
   create("g")
   io.open_to_write("g/glossary.pages").resize(each(0, 100, page_size, 2 * page_size - 1))
-  expect open_to_read(location()) fails Damaged { .. }
+  expect open_to_read(location(one_page)) fails Damaged { .. }
 }
 
 test "the last id is never passed" {
   create("g")
-  expect transact(location(), (edit arena) => {
+  expect transact(location(one_page), (edit arena) => {
     arena.header.slot_count = 0xffff_ffff
     _ = arena.allocate(Node {})
   }) fails Full {}
@@ -75,23 +76,23 @@ test "the last id is never passed" {
 test "the largest header is saved and read back" {
   create("g")
   followers = Map.of(List.filled_by(256, i => u8(i)), letter => (letter, NodeId(0xffff_ffff)))
-  transact(location(), (edit arena) => arena.header.root_followers = followers)
-  expect open_to_read(location()).header == Header { root_followers: followers }
+  transact(location(one_page), (edit arena) => arena.header.root_followers = followers)
+  expect open_to_read(location(one_page)).header == Header { root_followers: followers }
 }
 
 test "a glossary in another version's layout is refused" {
   create("g")
-  var pages = pager.open_to_edit(location())
+  var pages = pager.open_to_edit(location(one_page))
   pages.write(0, (edit page) => page[magic.size - 2] += 1)
   pages.commit()
-  expect open_to_read(location()) fails Damaged {
+  expect open_to_read(location(one_page)) fails Damaged {
     problem: "its header isn't one that this version can read",
   }
 }
 
 test "a free list that leads to a node in use doesn't cost that node" {
   create("g")
-  expect transact(location(), (edit arena) => {
+  expect transact(location(one_page), (edit arena) => {
     arena.header.first_free = arena.allocate(Node {})
     _ = arena.allocate(Node {})
   }) fails Damaged { problem: "node 2 is both free and in use" }

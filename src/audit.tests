@@ -1,7 +1,7 @@
 import system { FakeDisk }
 import ./arena
 import ./edits
-import ./pager { Location }
+import ./fixtures { location }
 import ./scan { Scanner }
 
 with Fs, Disk, FileInfo, FileControl = FakeDisk.new()
@@ -21,7 +21,7 @@ type Field =
 // A small glossary that has every kind of link, and some free slots.
 fn with_sample(work: fn(edit Arena)) {
   arena.create("g")
-  arena.transact(Location { folder: "g", cache_pages: 2 }, (edit nodes) => {
+  arena.transact(location(), (edit nodes) => {
     _ = edits.add(edit nodes, ["he", "she", "zz", "his", "hers", "e"])
     _ = edits.remove(edit nodes, ["zz"])
     verify(edit nodes)

@@ -3,9 +3,9 @@ import io
 import system { FakeDisk }
 import ./arena
 import ./edits { Term }
+import ./fixtures { create_with, location }
 import ./model { Word }
 import ./page { page_size }
-import ./pager { Location }
 
 with Fs, Disk, FileInfo, FileControl = FakeDisk.new()
 
@@ -17,15 +17,7 @@ type Steps = List<Step> where it.size <= 8
 // and the read of page 0 by which the journal is matched to the page file.
 data Cost { read: Int, written: Int }
 
-fn location() -> Location { Location { folder: "g", cache_pages: 1000 } }
-
-fn create_with(terms: [Text]) {
-  arena.create("g")
-  arena.transact(
-    location(),
-    (edit nodes) => _ = edits.add(edit nodes, terms.map(term => Term(term))),
-  )
-}
+const roomy_cache = 1000  // It holds every page, so none is read twice.
 
 // Terms that fill about 40 pages. Each is an "x", some digits and then the ending.
 fn crowd(ending: Str) -> List<Text> { List.filled_by(400, n => "x{n.zero_pad(3)}0123456{ending}") }
@@ -34,7 +26,7 @@ fn pages_read() -> Int { Disk.read_at_yielding.calls.size + Disk.read_at.calls.s
 
 fn cost_of(change: Edit) -> Cost {
   (reads, writes) = (pages_read(), Disk.write_at.calls.size)
-  arena.transact(location(), (edit nodes) => match change {
+  arena.transact(location(roomy_cache), (edit nodes) => match change {
     :add(term) => _ = edits.add(edit nodes, [term])
     :remove(term) => _ = edits.remove(edit nodes, [term])
   })
@@ -48,7 +40,7 @@ fn cost_of(change: Edit) -> Cost {
 }
 
 test "an edit leaves alone the pages of terms that have nothing to do with it" (steps: Steps) {
-  create_with(crowd(""))
+  create_with(crowd(""), roomy_cache)
   expect io.read("g/glossary.pages").size > 25 * page_size
 
   var terms = List<Term>()
@@ -70,14 +62,14 @@ test "an edit leaves alone the pages of terms that have nothing to do with it" (
 }
 
 test "an edit that changes nothing writes nothing" {
-  create_with(["he", "hers"] + crowd(""))
+  create_with(["he", "hers"] + crowd(""), roomy_cache)
   change = each(Edit.add("he"), :remove("her"), :remove("she"))
   expect cost_of(change) == Cost { read: 2, written: 0 }
 }
 
 test "a repair stops at a node that has a longer ending" {
   // The whole crowd ends with "ca", which shields it from what happens to "a" and "ab".
-  create_with(["a", "ca", "cab"] + crowd("ca"))
+  create_with(["a", "ca", "cab"] + crowd("ca"), roomy_cache)
   for change in [Edit.add("ab"), :remove("a"), :add("a"), :remove("ab")] {
     cost = cost_of(change)
     expect cost.read <= 3 and 2 <= cost.written <= 3
@@ -85,7 +77,7 @@ test "a repair stops at a node that has a longer ending" {
 }
 
 test "a search for links to redirect doesn't write the pages that it looks at" {
-  create_with(["a"] + crowd("a"))
+  create_with(["a"] + crowd("a"), roomy_cache)
   cost = cost_of(:add("ab"))
   expect cost.read > 25 and cost.written == 3
 }

@@ -2,10 +2,10 @@ import random
 import system { FakeDisk }
 import ./arena
 import ./audit
+import ./fixtures { location }
 import ./model { Word }
 import ./node { NodeId }
 import ./page { Damaged }
-import ./pager { Location }
 import ./tree { Entry }
 import ./walks
 
@@ -13,8 +13,6 @@ with Fs, Disk, FileInfo, FileControl = FakeDisk.new()
 
 // Each number in a removal picks a term that's there, and its words may or may not be.
 type Edit = add(List<Word>) | remove(List<u8>, List<Word>)
-
-fn location() -> Location { Location { folder: "g", cache_pages: 2 } }
 
 // Every node in the tree, by its string.
 fn nodes_by_string(edit nodes: Arena) -> Map<List<u8>, Entry> {

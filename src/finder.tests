@@ -1,10 +1,9 @@
 import system { FakeDisk }
-import ./matcher { with_terms }
+import ./arena
+import ./fixtures { PieceSize, create_with, line_for, location }
 import ./model { Flags, Palette, Passage, Phrase }
 
 with Fs, Disk, FileInfo, FileControl = FakeDisk.new()
-
-type PieceSize = Int where 1 <= it <= 40
 
 fn lines_for(
   edit nodes: Arena,
@@ -17,8 +16,7 @@ fn lines_for(
   var found = Finder.new(reading, script.starts_with("\u{feff}"), capacity), lines = ""
   for piece in script.chunks(piece_size).map(piece => some(piece)) + [none] {
     found.feed(edit nodes, piece, (hit, spelling) => {
-      lines.add("{hit.line}:{hit.column}\t{hit.offset}\t{hit.term.utf8_lossy()}")
-      lines.add(if flags.loose { "\t{spelling}\n" } else { "\n" })
+      lines.add(line_for(hit, if flags.loose { spelling } else { none }))
     })
   }
 
@@ -34,23 +32,22 @@ test "a finder reports what trying each term at each place would, however the sc
 ) {
   terms = phrases.map(phrase => palette.spell(phrase))
   script = palette.script(passages, terms)
-  with_terms(
-    terms,
-    (edit nodes) => for flags in model.all_flags() {
-      expect lines_for(edit nodes, flags, script, piece_size, capacity)
-        == model.search_with(flags, Set.of(terms), script)
-    },
-  )
+  create_with(terms)
+  var nodes = arena.open_to_read(location())
+  for flags in model.all_flags() {
+    expect lines_for(edit nodes, flags, script, piece_size, capacity)
+      == model.search_with(flags, Set.of(terms), script)
+  }
 }
 
 test "a finder keeps only what the longest term could need, though the script is one line" {
-  with_terms(["a a", "a", "a a b"], (edit nodes) => {
-    var found = Finder.new(Reading { loose: true, words: true, longest: true }, false), lines = 0
-    for _ in 0..1000 {
-      found.feed(edit nodes, "A ".bytes, (_, _) => lines += 1)
-      expect found.recent.size <= 5
-    }
+  create_with(["a a", "a", "a a b"])
+  var nodes = arena.open_to_read(location())
+  var found = Finder.new(Reading { loose: true, words: true, longest: true }, false), lines = 0
+  for _ in 0..1000 {
+    found.feed(edit nodes, "A ".bytes, (_, _) => lines += 1)
+    expect found.recent.size <= 5
+  }
 
-    expect lines == 998
-  })
+  expect lines == 998
 }

@@ -4,8 +4,8 @@ import server/scenarios {
   run_command, start_command, wait, write_file,
 }
 import shlex
+import ./fixtures { OlderJournal, PieceSize }
 import ./model { Flags, OddLetter, OddWord, Palette, Passage, Phrase, WideWord, Word }
-import ./page { payload_size, seal }
 
 // Runs a test's commands on a machine that has an empty glossary in the folder g.
 fn with_glossary(scene: fn()) {
@@ -34,7 +34,7 @@ fn hold_glossary() {
 // A program that adds its input to g as one term, even one that `add` no longer takes.
 fn older_add() -> u8 {
   term = Term((io.read_stdin() catch _ { return 1 }).utf8_lossy())
-  add_terms(Location { folder: "g", cache_pages: 16 }, [term]) catch _ { return 1 }
+  add_terms(fixtures.location(16), [term]) catch _ { return 1 }
   0
 }
 
@@ -652,12 +652,14 @@ const flaws: List<List<u8>> = [
 ]
 
 type Fragment = word(WideWord) | character(Char) | lf | flaw(pick: u8) | byte(u8)
-type PieceSize = Int where 1 <= it <= 9
+
+// These tests are slow and get few runs, so nearly every run has to cut its script.
+type SmallPiece = PieceSize where it <= 9
 
 test "a scan succeeds just when its script is plain UTF-8, however that arrives" (
   opening: List<WideWord>,
   fragments: List<Fragment>,
-  piece_size: PieceSize,
+  piece_size: SmallPiece,
 ) with scenarios {
   set_time_limit(120s)
   plain = opening.map(word => word.text()).join("\n")
@@ -802,7 +804,7 @@ test "with any options, a scan sees each edit, and prints what trying each term 
   phrases: Phrases,
   passages: Passages,
   flags: Flags,
-  piece_size: PieceSize,
+  piece_size: SmallPiece,
 ) with scenarios {
   set_time_limit(120s)
   known = phrases.map(phrase => palette.spell(phrase))
@@ -952,10 +954,7 @@ test "another glossary's journal stops every command, even if page 0 is damaged"
 
 test "a journal that records no version stops every command, which says what to do" with scenarios {
   with_glossary(() => {
-    var older = journal_left_by("g", "add he she")
-    edit mark = older[older.size - 4096..]
-    mark[8..payload_size].fill(0)
-    seal(edit mark, 0xffff_ffff)
+    older = OlderJournal.without_version.forged_from(journal_left_by("g", "add he she"))
     expect_every_command_stops(
       read_file_bytes("g/glossary.pages") else panic("it was just created"),
       older,

@@ -1,15 +1,13 @@
 import file_details
 import system { FakeDisk }
 import tasks
+import ./fixtures { SmallCache, location }
 import ./page { blank_page, payload_size }
 
 with Fs, Disk, FileInfo, FileControl = FakeDisk.new()
 
-type SmallCache = Int where 1 <= it <= 4
 type Step = set(page: u8, value: u8) | grow | get(page: u8)
 data Transaction { steps: List<Step>, gives_up: Bool }
-
-fn location(cache_pages: CacheSize = 2) -> Location { Location { folder: "g", cache_pages } }
 
 fn first_bytes(folder: Path = "g") -> List<u8> {
   var pager = open_to_read(Location { ..location(), folder })

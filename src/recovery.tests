@@ -4,25 +4,21 @@ import system { FakeDisk }
 import ./arena
 import ./audit
 import ./edits { Term }
+import ./fixtures { OlderJournal, SmallCache, location, scanned }
 import ./model { Word }
-import ./page { Damaged, page_size, payload_size, seal }
-import ./pager { Location }
-import ./scan { Scanner }
+import ./page { Damaged, page_size }
 import ./tree
 
 with Fs, Disk, FileInfo, FileControl = FakeDisk.new()
 
 type Changes = Int where 0 <= it <= 24  // how many changes to the disk get through before a fault
 type Fault = kill(Changes) | power_cut(Changes, seed: u8) | disk_error(Changes)
-type SmallCache = Int where 1 <= it <= 4
 
 // It removes each of its terms that's there, and adds each that isn't.
 data Attempt { toggled: List<Text>, cache_pages: SmallCache, fault: Fault, is_then_read: Bool }
 
 const long_term = "c".repeat(120) + "ab"  // Its nodes don't fit in one page.
 const script = "abcab{long_term}éba"
-
-fn location(cache_pages: SmallCache = 4) -> Location { Location { folder: "g", cache_pages } }
 
 // Returns whether the edit was reported as saved.
 fn try_edit(toggled: [Text], cache_pages: SmallCache) -> Bool {
@@ -51,16 +47,10 @@ fn toggle(terms: Set<Text>, toggled: [Text]) -> Set<Text> {
 
 // The terms that a reader finds. Its links have to be sound, and its scans exact.
 fn saved_terms() -> Set<Text> {
-  var nodes = arena.open_to_read(location()), terms = Set<Text>(), report = ""
+  var nodes = arena.open_to_read(location(4)), terms = Set<Text>()
   audit.verify(edit nodes)
   tree.each_term(edit nodes, term => _ = terms.add(term.utf8_lossy()))
-
-  var scanner = Scanner.new(edit nodes)
-  scanner.feed(edit nodes, script, hit => {
-    report.add("{hit.line}:{hit.column}\t{hit.offset}\t{hit.term.utf8_lossy()}\n")
-  })
-
-  expect report == model.search(terms, script)
+  expect scanned(edit nodes, script, piece_size: script.size) == model.search(terms, script)
   terms
 }
 
@@ -160,7 +150,7 @@ test "a backup that's restored beside a later edit's journal isn't mixed with it
   _ = edit_leaving_journal(["a"])
 
   io.save("g/glossary.pages", backup)
-  expect arena.open_to_read(location()) fails Damaged { .. }
+  expect arena.open_to_read(location(4)) fails Damaged { .. }
   expect try_edit(["b"], 4) fails Damaged { .. }
   expect io.read("g/glossary.pages") == backup
 
@@ -199,7 +189,7 @@ fn expect_finished(pages: [u8], step: Step) {
 fn expect_refused(pages: [u8], journal: [u8]) {
   io.save("g/glossary.pages", pages)
   io.save("g/glossary.journal", journal)
-  expect arena.open_to_read(location()) fails Damaged { .. }
+  expect arena.open_to_read(location(4)) fails Damaged { .. }
   expect try_edit([], 4) fails Damaged { .. }
   expect io.read("g/glossary.pages") == pages
   expect io.read("g/glossary.journal") == journal
@@ -317,20 +307,11 @@ test "a journal that doesn't belong isn't let in by damage to page 0" {
   expect_refused(backup, each(later.journal, other.journal))
 }
 
-// The journal as an earlier program wrote it, whose end mark had only this many fields. The first
-// two are counts, and the third is the version.
-fn with_fields(count: Int, take journal: List<u8>) -> List<u8> {
-  edit mark = journal[journal.size - page_size..]
-  mark[4 * count..payload_size].fill(0)
-  seal(edit mark, 0xffff_ffff)
-  journal
-}
-
 test "a backup that's restored beside a journal from the first version isn't mixed with it" {
   arena.create("g")
   backup = step_from(current_version(), ["ab", long_term]).after
   later = step_from(step_from(backup, [long_term]).after, ["a"])
-  expect_refused(backup.pages, with_fields(2, later.journal))
+  expect_refused(backup.pages, OlderJournal.without_version.forged_from(later.journal))
 
   io.remove("g/glossary.journal")
   expect saved_terms() == backup.terms
@@ -343,10 +324,13 @@ test "an older journal is used as today's is if it records a version, and otherw
   set_time_limit(120s)
   (versions, steps) = history_of(branches)
   for step in steps {
-    expect_only_fits_its_own(Step { ..step, journal: with_fields(3, step.journal) }, versions)
+    without_flag = OlderJournal.without_flag.forged_from(step.journal)
+    expect_only_fits_its_own(Step { ..step, journal: without_flag }, versions)
+
+    without_version = OlderJournal.without_version.forged_from(step.journal)
     for version in versions {
-      expect_refused(version.pages, with_fields(2, step.journal))
-      expect_refused(damage.done_to(version.pages), with_fields(2, step.journal))
+      expect_refused(version.pages, without_version)
+      expect_refused(damage.done_to(version.pages), without_version)
     }
   }
 }
@@ -377,7 +361,7 @@ test "a backup that's copied over the page file during an edit isn't mixed with 
   arena.create("g")
   backup = io.read("g/glossary.pages")
   expect try_edit(["ab"], 4)
-  expect arena.transact(location(), (edit nodes) => {
+  expect arena.transact(location(4), (edit nodes) => {
     _ = edits.add(edit nodes, ["b"])
     io.open_to_write("g/glossary.pages").write_at(0, backup)
   }) fails Damaged { .. }
