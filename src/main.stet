@@ -293,7 +293,7 @@ fn read_options() -> Options {
   options
 }
 
-fn main() -> u8 {
+pub fn main() -> u8 {
   options = read_options() catch e { return cli.report(e) }
   run(options) catch e {
     return match e {

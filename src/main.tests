@@ -4,55 +4,12 @@ import server/scenarios {
   run_command, start_command, wait, write_file,
 }
 import shlex
-import ./fixtures { OlderJournal, PieceSize }
+import ./end_to_end/harness {
+  OtherProgram, SmallPiece, add_as_before, arguments_for, expect_scan_in_pieces, expected_scan,
+  not_plain, prints, prints_lines, reads, refused, with_full_pages, with_glossary,
+}
+import ./fixtures { OlderJournal }
 import ./model { Flags, OddLetter, OddWord, Palette, Passage, Phrase, WideWord, Word }
-
-// Runs a test's commands on a machine that has an empty glossary in the folder g.
-fn with_glossary(scene: fn()) {
-  scenarios.run(main, autostart: false, other_programs: other_program, () => {
-    expect run_command("g create") == CommandResult {}
-    scene()
-  })
-}
-
-fn other_program(name: Str) -> u8 {
-  match name {
-    "holder" => hold_glossary() catch _ { return 1 }
-    "swapper" => _ = io.swap("g", "other") catch _ { return 1 }
-    else => return older_add()
-  }
-
-  0
-}
-
-// Keeps g to itself, as a long edit does, until its input ends.
-fn hold_glossary() {
-  _lock = io.lock("g/")
-  _ = io.read_stdin()
-}
-
-// A program that adds its input to g as one term, even one that `add` no longer takes.
-fn older_add() -> u8 {
-  term = Term((io.read_stdin() catch _ { return 1 }).utf8_lossy())
-  add_terms(fixtures.location(16), [term]) catch _ { return 1 }
-  0
-}
-
-fn add_as_before(term: Str) {
-  expect run_command("", input: term, program: "older").exit_code == 0
-}
-
-fn prints(stdout: Str) -> CommandResult { CommandResult { stdout } }
-
-fn refused(exit_code: u8, message: Str) -> CommandResult {
-  CommandResult { exit_code, stderr: "glossary: {message}\n" }
-}
-
-// A scan that prints its occurrences, and then fails for the byte at this position.
-fn not_plain(stdout: Str, line: Int, offset: Int) -> CommandResult {
-  problem = "the script isn't plain UTF-8, so terms may have been missed"
-  CommandResult { ..refused(2, "line {line}, offset {offset}: {problem}"), stdout }
-}
 
 test "a glossary is created once, and begins empty" with scenarios {
   with_glossary(() => {
@@ -126,7 +83,7 @@ test "a file names the terms that a person sees in it, however its lines were sa
 
   with_glossary(() => {
     expect run_command("g add --from -", input: file).exit_code == 0
-    expect run_command("g list") == prints(terms.keys().sorted().map(term => "{term}\n").join(""))
+    expect run_command("g list") == prints_lines(terms.keys().sorted())
     expect run_command("g remove --from -", input: file).exit_code == 0
     expect run_command("g list") == prints("")
   })
@@ -255,7 +212,7 @@ test "whatever a spreadsheet quotes, its export is refused or gives just its fir
       expect run_command("g remove --from -", input: export) == added
     } else {
       expect added.exit_code == 0
-      expect run_command("g list") == prints(terms.keys().sorted().map(term => "{term}\n").join(""))
+      expect run_command("g list") == prints_lines(terms.keys().sorted())
     }
   })
 }
@@ -567,21 +524,6 @@ fn script_from(pieces: [Piece], known: [Text]) -> List<u8> {
   })
 }
 
-fn expected_scan(terms: Set<Text>, script: [u8], flags: Flags? = none) -> CommandResult {
-  if script.starts_with([0xff, 0xfe]) or script.starts_with([0xfe, 0xff]) {
-    return refused(2, "the script is in UTF-16, so convert it to UTF-8")
-  }
-
-  found = if flags is some(given) {
-    model.search_with(given, terms, script)
-  } else {
-    model.search(terms, script)
-  }
-
-  (line, offset) = model.first_flaw(script) else return prints(found)
-  not_plain(found, line, offset)
-}
-
 test "after any edits, a scan of any bytes prints what a search for each term would" (
   first: WideWord,
   changes: Changes,
@@ -617,26 +559,6 @@ test "after any edits, a scan of any bytes prints what a search for each term wo
   })
 }
 
-// The program gets each piece in a read of its own. Before the next, it has to have printed the
-// occurrences of each line that has ended.
-fn expect_scan_in_pieces(terms: Set<Text>, script: [u8], piece_size: Int, flags: Flags? = none) {
-  expected = expected_scan(terms, script, flags)
-  scan = start_command("g scan {flags?.arguments() else ""}")
-  var ended_lines = 0
-  for piece in script.chunks(piece_size) {
-    scan.type_bytes(piece)
-    wait(1s)
-    ended_lines += piece.count(byte => byte == '\n')
-    due = expected.stdout.lines()
-      .count(row => row.cut(':').0.to_int() is some(line) and line <= ended_lines)
-    expect scan.stdout().count("\n") >= due
-  }
-
-  scan.close_input()
-  exit_code = scan.wait_for_exit(1m) else panic("its input has ended")
-  expect CommandResult { exit_code, stdout: scan.stdout(), stderr: scan.stderr() } == expected
-}
-
 // Each is wrong in its own way, at least until more bytes follow.
 const flaws: List<List<u8>> = [
   [0],
@@ -652,9 +574,6 @@ const flaws: List<List<u8>> = [
 ]
 
 type Fragment = word(WideWord) | character(Char) | lf | flaw(pick: u8) | byte(u8)
-
-// These tests are slow and get few runs, so nearly every run has to cut its script.
-type SmallPiece = PieceSize where it <= 9
 
 test "a scan succeeds just when its script is plain UTF-8, however that arrives" (
   opening: List<WideWord>,
@@ -687,8 +606,6 @@ fn with_game_terms(scene: fn()) {
     scene()
   })
 }
-
-fn prints_lines(lines: [Str]) -> CommandResult { prints(lines.map(line => "{line}\n").join("")) }
 
 test "--loose ignores case and kinds of apostrophe and space, and gives both spellings"
     with scenarios {
@@ -791,11 +708,6 @@ test "only a scan takes a scan's options, and each just once" with scenarios {
   })
 }
 
-fn Flags.arguments(self) -> Text {
-  named = [(@loose, "--loose"), (@words, "--words"), (@longest, "--longest")]
-  named.filter(((is_given, _)) => is_given).map(((_, name)) => name).join(" ")
-}
-
 type Phrases = List<Phrase> where 1 <= it.size <= 8
 type Passages = List<Passage> where it.size <= 16
 
@@ -814,7 +726,7 @@ test "with any options, a scan sees each edit, and prints what trying each term 
     for term in known {
       add_as_before(term)
       terms.add(term)
-      expect run_command("g scan {flags.arguments()}", input: script)
+      expect run_command("g scan {arguments_for(flags)}", input: script)
         == expected_scan(terms, script, flags)
     }
 
@@ -831,7 +743,7 @@ test "with any options, a scan sees each edit, and prints what trying each term 
 test "with any options, a line's occurrences are printed by the time that it ends" with scenarios {
   flags = each(model.all_flags())
   with_game_terms(() => {
-    scan = start_command("g scan {flags.arguments()}")
+    scan = start_command("g scan {arguments_for(flags)}")
     scan.type_bytes("Mana\n")
     wait(1s)
     expect scan.stdout().starts_with("1:1\t0\tMana")
@@ -845,7 +757,7 @@ test "a first line of one character is answered before any more input comes" wit
   flags = each(model.all_flags())
   with_glossary(() => {
     expect run_command("g add X").exit_code == 0
-    scan = start_command("g scan {flags.arguments()}")
+    scan = start_command("g scan {arguments_for(flags)}")
     scan.type_bytes("X\n")
     wait(1s)
     expect scan.stdout() == if flags.loose { "1:1\t0\tX\tX\n" } else { "1:1\t0\tX\n" }
@@ -874,6 +786,10 @@ test "however a script begins, each line is answered by its end, and a mark is s
   })
 }
 
+fn page_file() -> List<u8> {
+  read_file_bytes("g/glossary.pages") else panic("it was just created")
+}
+
 test "a scan that meets a damaged page prints no line that the whole scan wouldn't" with scenarios {
   set_time_limit(120s)
   flags = each(model.all_flags())
@@ -885,19 +801,16 @@ test "a scan that meets a damaged page prints no line that the whole scan wouldn
   script = "Ash\n{long} Ash"
   with_glossary(() => {
     expect run_command("g add Ash Mana '{long}'").exit_code == 0
-    whole = run_command("g scan {flags.arguments()}", input: script)
+    whole = run_command("g scan {arguments_for(flags)}", input: script)
     expect whole == expected_scan(Set.of(["Ash", "Mana", long]), script, flags)
 
-    var bytes = read_file_bytes("g/glossary.pages") else panic("it was just created")
+    var bytes = page_file()
     bytes[page * 4096] ^= 1
     write_file("g/glossary.pages", bytes)
-    stopped = run_command("g scan {flags.arguments()}", input: script)
-    expect stopped == CommandResult {
-      ..refused(1, "the glossary is damaged: page {page} fails its checksum"),
-      stdout: whole.stdout.lines()[..if flags.longest { 1 } else { 3 }]
-        .map(line => "{line}\n")
-        .join(""),
-    }
+    stopped = run_command("g scan {arguments_for(flags)}", input: script)
+    damaged = refused(1, "the glossary is damaged: page {page} fails its checksum")
+    before_it = prints_lines(whole.stdout.lines()[..if flags.longest { 1 } else { 3 }])
+    expect stopped == CommandResult { ..damaged, stdout: before_it.stdout }
   })
 }
 
@@ -906,7 +819,7 @@ test "a damaged page stops each command that needs it" (position: u16, bit: u8) 
     expect run_command("g add he she").exit_code == 0
     expect run_command("g check") == prints("ok\n")
 
-    var bytes = read_file_bytes("g/glossary.pages") else panic("it was just created")
+    var bytes = page_file()
     at = Int(position) % bytes.size
     bytes[at] ^= 1 << (bit % 8)
     write_file("g/glossary.pages", bytes)
@@ -942,7 +855,7 @@ test "another glossary's journal stops every command, even if page 0 is damaged"
   with_glossary(() => {
     expect run_command("g add he she").exit_code == 0
     expect run_command("other create").exit_code == 0
-    var pages = read_file_bytes("g/glossary.pages") else panic("it was just created")
+    var pages = page_file()
     pages[100] ^= 1
     expect_every_command_stops(
       pages,
@@ -956,22 +869,10 @@ test "a journal that records no version stops every command, which says what to 
   with_glossary(() => {
     older = OlderJournal.without_version.forged_from(journal_left_by("g", "add he she"))
     expect_every_command_stops(
-      read_file_bytes("g/glossary.pages") else panic("it was just created"),
+      page_file(),
       older,
       "glossary.journal doesn't record which page file it's for. Finish its edit with the version of this program that began it, or remove the journal if you restored a backup",
     )
-  })
-}
-
-// These show all of the glossary's state. `check` covers its fallback links.
-const reads: List<Text> = ["g check", "g list", "g scan script", "g stats"]
-
-// The glossary's nodes fill more than one page, and nearly two.
-fn with_full_pages(scene: fn()) {
-  with_glossary(() => {
-    expect run_command("g add she hers {"x".repeat(200)}he").exit_code == 0
-    write_file("script", "ushers heroically")
-    scene()
   })
 }
 
@@ -1061,7 +962,7 @@ test "an edit that waits behind a scan says only that it's waiting" with scenari
 }
 
 fn start_holder() -> HostProcess {
-  holder = start_command("", program: "holder")
+  holder = start_command("", program: OtherProgram.holder.name)
   wait(500ms)
   holder
 }
@@ -1109,7 +1010,7 @@ test "a wait that goes on at a folder that took the first one's place counts as 
     waiter = start_command("g add he")
     wait(each(6s, 12s))
 
-    expect run_command("", program: "swapper").exit_code == 0
+    expect run_command("", program: OtherProgram.swapper.name).exit_code == 0
     second = start_holder()
     first.close_input()
     for pause in [5s, 30s] {
