@@ -17,6 +17,8 @@ fn with_game_terms(scene: fn()) {
   })
 }
 
+// ---- What the options find
+
 test "--loose ignores case and kinds of apostrophe and space, and gives both spellings"
     with scenarios {
   with_game_terms(() => {
@@ -149,6 +151,8 @@ test "with any options, a scan sees each edit, and prints what trying each term 
     expect_scan_in_pieces(terms, script, piece_size, flags)
   })
 }
+
+// ---- How soon a line is answered
 
 test "with any options, a line's occurrences are printed by the time that it ends" with scenarios {
   flags = each(model.all_flags())

@@ -4,6 +4,16 @@ import server/scenarios { CommandResult, run_command, write_file }
 import /src/model { OddLetter, OddWord, Word }
 import ./harness { add_as_before, not_plain, prints, prints_lines, refused, with_glossary }
 
+fn quoted_cell(line: Int) -> CommandResult {
+  refused(2, "line {line} has a quoted cell that can't be read as it stands")
+}
+
+// A line as an editor may save it. One with no word is blank.
+type Few = Int where 0 <= it <= 3
+data SavedLine { marks: Few, spaces: Few, word: Word?, has_cr: Bool }
+
+// ---- Files of terms
+
 test "terms come from the command line, a file or standard input" with scenarios {
   with_glossary(() => {
     expect run_command("g add she he he").stdout
@@ -29,10 +39,6 @@ test "joined files of terms hide no term behind a byte-order mark" with scenario
   })
 }
 
-// A line as an editor may save it. One with no word is blank.
-type Few = Int where 0 <= it <= 3
-data SavedLine { marks: Few, spaces: Few, word: Word?, has_cr: Bool }
-
 test "a file names the terms that a person sees in it, however its lines were saved" (
   lines: List<SavedLine>,
 ) with scenarios {
@@ -50,6 +56,49 @@ test "a file names the terms that a person sees in it, however its lines were sa
     expect run_command("g list") == prints("")
   })
 }
+
+test "a blank line with no tab is skipped, even if it has a carriage return" with scenarios {
+  with_glossary(() => {
+    expect run_command("g add --from -", input: "Ash\n\r\r\n\u{feff} \r \n\r")
+      == prints("terms added 1, already there 0, nodes made 3, links redirected 0\n")
+  })
+}
+
+test "any short line is skipped, refused or taken, as the model says" with scenarios {
+  set_time_limit(120s)
+  letters: List<OddLetter> = [:a, :space, :tab, :carriage_return, :byte_order_mark, :nul, :quote]
+  word = OddWord { letters: List.filled_by(each(1..=3), _ => each(letters)) }
+  file = "\t\n{word.text()}\n"
+  with_glossary(() => {
+    added = run_command("g add --from -", input: file)
+    listed = run_command("g list")
+    removed = run_command("g remove --from -", input: file)
+    match word.meaning() {
+      :skipped => {
+        expect added.stdout.starts_with("terms added 0, already there 0,")
+        expect removed.stdout.starts_with("terms removed 0, not there 0,")
+      }
+      :stray_return => {
+        expect added == refused(2, "line 2 has a carriage return inside it")
+        expect removed == added
+      }
+      :misquoted => expect added == quoted_cell(2) and removed == added
+      :term(term) if term.can_be_added() => {
+        expect listed == prints("{term.text()}\n")
+        expect removed.stdout.starts_with("terms removed 1, not there 0,")
+      }
+      :term(term) => {
+        flaw = if term.letters.has(:nul) { "a NUL byte" } else { "a byte-order mark" }
+        expect added == refused(2, "line 2 has {flaw}")
+        expect removed.stdout.starts_with("terms removed 0, not there 1,")
+      }
+    }
+
+    expect run_command("g list") == prints("")
+  })
+}
+
+// ---- Exports
 
 test "a spreadsheet's export gives the terms in its first column" with scenarios {
   with_glossary(() => {
@@ -75,9 +124,61 @@ test "a spreadsheet's export gives the terms in its first column" with scenarios
   })
 }
 
-fn quoted_cell(line: Int) -> CommandResult {
-  refused(2, "line {line} has a quoted cell that can't be read as it stands")
+data Row { first: SavedLine, cells: List<OddWord> } where cells.size <= 3
+type Rows = List<Row> where it.size <= 10
+
+// The rows as an export that isn't refused, and as a file of its first column alone.
+fn save_both_ways(rows: [Row]) -> (Text, Text) {
+  var export = "", column = ""
+  for row in rows {
+    line = row.first
+    start = "\u{feff}".repeat(line.marks) + " ".repeat(line.spaces) + (line.word?.text() else "")
+    rest = row.cells.map(cell => "\t" + cell.text().replace("\r", "").replace(`"`, ` "`)).join("")
+    ending = if line.has_cr { "\r\n" } else { "\n" }
+    export.add(start + rest + ending)
+    column.add(start + ending)
+  }
+
+  (export, column)
 }
+
+test "an export makes the same edit, with the same summary, as its first column alone" (
+  rows: Rows,
+  others: Rows,
+) with scenarios {
+  edits = [("add", rows), ("remove", others + rows[..rows.size / 2]), ("add", rows + others)]
+  with_glossary(() => {
+    expect run_command("plain create").exit_code == 0
+    for (command, given) in edits {
+      (export, column) = save_both_ways(given)
+      expected = run_command("plain {command} --from -", input: column)
+      expect expected.exit_code == 0
+      expect run_command("g {command} --from -", input: export) == expected
+      expect run_command("g list") == run_command("plain list")
+    }
+  })
+}
+
+test "a carriage return or an invalid byte refuses an export, whichever column it's in"
+    with scenarios {
+  command = "g {each("add", "remove")} --from -"
+  with_glossary(() => {
+    expect run_command("g add Ash").exit_code == 0
+    for row in ["a\r\tb", "a\tb\rc", "a\tb\r\r", "\r\tb", "\t\r\t", "a\u{0}\t\rb"] {
+      expect run_command(command, input: "Ash\tFrêne\nHP\tPV\n\t\n{row}\n")
+        == refused(2, "line 4 has a carriage return inside it")
+    }
+
+    for start in ["a\t", "\t", " \tb\t"] {
+      expect run_command(command, input: concat(["Ash\tFrêne\nHP\tPV\n\t\n", start, [0xe9]]))
+        == refused(2, "line 4 isn't UTF-8")
+    }
+
+    expect run_command("g list") == prints("Ash\n")
+  })
+}
+
+// ---- Quotes in exports
 
 test "a cell that a spreadsheet quoted changes no terms" with scenarios {
   with_glossary(() => {
@@ -179,100 +280,7 @@ test "whatever a spreadsheet quotes, its export is refused or gives just its fir
   })
 }
 
-data Row { first: SavedLine, cells: List<OddWord> } where cells.size <= 3
-type Rows = List<Row> where it.size <= 10
-
-// The rows as an export that isn't refused, and as a file of its first column alone.
-fn save_both_ways(rows: [Row]) -> (Text, Text) {
-  var export = "", column = ""
-  for row in rows {
-    line = row.first
-    start = "\u{feff}".repeat(line.marks) + " ".repeat(line.spaces) + (line.word?.text() else "")
-    rest = row.cells.map(cell => "\t" + cell.text().replace("\r", "").replace(`"`, ` "`)).join("")
-    ending = if line.has_cr { "\r\n" } else { "\n" }
-    export.add(start + rest + ending)
-    column.add(start + ending)
-  }
-
-  (export, column)
-}
-
-test "an export makes the same edit, with the same summary, as its first column alone" (
-  rows: Rows,
-  others: Rows,
-) with scenarios {
-  edits = [("add", rows), ("remove", others + rows[..rows.size / 2]), ("add", rows + others)]
-  with_glossary(() => {
-    expect run_command("plain create").exit_code == 0
-    for (command, given) in edits {
-      (export, column) = save_both_ways(given)
-      expected = run_command("plain {command} --from -", input: column)
-      expect expected.exit_code == 0
-      expect run_command("g {command} --from -", input: export) == expected
-      expect run_command("g list") == run_command("plain list")
-    }
-  })
-}
-
-test "any short line is skipped, refused or taken, as the model says" with scenarios {
-  set_time_limit(120s)
-  letters: List<OddLetter> = [:a, :space, :tab, :carriage_return, :byte_order_mark, :nul, :quote]
-  word = OddWord { letters: List.filled_by(each(1..=3), _ => each(letters)) }
-  file = "\t\n{word.text()}\n"
-  with_glossary(() => {
-    added = run_command("g add --from -", input: file)
-    listed = run_command("g list")
-    removed = run_command("g remove --from -", input: file)
-    match word.meaning() {
-      :skipped => {
-        expect added.stdout.starts_with("terms added 0, already there 0,")
-        expect removed.stdout.starts_with("terms removed 0, not there 0,")
-      }
-      :stray_return => {
-        expect added == refused(2, "line 2 has a carriage return inside it")
-        expect removed == added
-      }
-      :misquoted => expect added == quoted_cell(2) and removed == added
-      :term(term) if term.can_be_added() => {
-        expect listed == prints("{term.text()}\n")
-        expect removed.stdout.starts_with("terms removed 1, not there 0,")
-      }
-      :term(term) => {
-        flaw = if term.letters.has(:nul) { "a NUL byte" } else { "a byte-order mark" }
-        expect added == refused(2, "line 2 has {flaw}")
-        expect removed.stdout.starts_with("terms removed 0, not there 1,")
-      }
-    }
-
-    expect run_command("g list") == prints("")
-  })
-}
-
-test "a carriage return or an invalid byte refuses an export, whichever column it's in"
-    with scenarios {
-  command = "g {each("add", "remove")} --from -"
-  with_glossary(() => {
-    expect run_command("g add Ash").exit_code == 0
-    for row in ["a\r\tb", "a\tb\rc", "a\tb\r\r", "\r\tb", "\t\r\t", "a\u{0}\t\rb"] {
-      expect run_command(command, input: "Ash\tFrêne\nHP\tPV\n\t\n{row}\n")
-        == refused(2, "line 4 has a carriage return inside it")
-    }
-
-    for start in ["a\t", "\t", " \tb\t"] {
-      expect run_command(command, input: concat(["Ash\tFrêne\nHP\tPV\n\t\n", start, [0xe9]]))
-        == refused(2, "line 4 isn't UTF-8")
-    }
-
-    expect run_command("g list") == prints("Ash\n")
-  })
-}
-
-test "a blank line with no tab is skipped, even if it has a carriage return" with scenarios {
-  with_glossary(() => {
-    expect run_command("g add --from -", input: "Ash\n\r\r\n\u{feff} \r \n\r")
-      == prints("terms added 1, already there 0, nodes made 3, links redirected 0\n")
-  })
-}
+// ---- Terms that are refused
 
 test "one bad term refuses the whole edit" with scenarios {
   with_glossary(() => {
@@ -354,6 +362,8 @@ test "add takes just the terms that it should, and each reads back from the list
     expect_add(run_command("g add --from -", input: "ok\n{word.text()}\n"), in_line, "line 2")
   })
 }
+
+// ---- Terms that only an older glossary has
 
 test "an older glossary's odd terms are still found, and can be removed" with scenarios {
   with_glossary(() => {
