@@ -6,17 +6,17 @@ import ./longest { Sieve, Span }
 import ./matcher { Matcher }
 import ./scan { Hit }
 
-// A scan's options.
-pub data Reading {
+// With none of these, a scan needs no Finder.
+pub data ScanOptions {
   loose: Bool = false,    // ignore case, and the kind of apostrophe or space
   words: Bool = false,    // drop what starts or ends inside a word
   longest: Bool = false,  // drop what lies inside a longer occurrence
 }
 
-pub Reading is cli.Cli
+pub ScanOptions is cli.Cli
 
 pub type Finder {
-  reading: Reading,
+  options: ScanOptions,
   decoder: Decoder,
   matcher: Matcher,
   sieve: Sieve = Sieve.new(),
@@ -25,14 +25,14 @@ pub type Finder {
 }
 
 pub fn Finder.new(
-  reading: Reading,
+  options: ScanOptions,
   has_byte_order_mark: Bool,
   capacity: Size = matcher.usual_capacity,
 ) -> Finder {
   Finder {
-    reading,
+    options,
     decoder: Decoder.new(has_byte_order_mark),
-    matcher: Matcher.new(reading.loose, reading.words, capacity),
+    matcher: Matcher.new(options.loose, options.words, capacity),
   }
 }
 
@@ -59,7 +59,7 @@ fn Finder.take_endings<E>(edit self, report: fn(Hit, Str) fails E) {
   var longest: Span? = none
   @matcher.each_ending((length, terms) => {
     span = Span { start: @count - length, end: @count, terms }
-    if @reading.longest { longest = span } else { @report_span(span, report) }
+    if @options.longest { longest = span } else { @report_span(span, report) }
     longest is none
   })
 

@@ -12,8 +12,8 @@ fn lines_for(
   piece_size: PieceSize,
   capacity: Size,
 ) -> Text {
-  reading = Reading { loose: flags.loose, words: flags.words, longest: flags.longest }
-  var found = Finder.new(reading, script.starts_with("\u{feff}"), capacity), lines = ""
+  options = ScanOptions { loose: flags.loose, words: flags.words, longest: flags.longest }
+  var found = Finder.new(options, script.starts_with("\u{feff}"), capacity), lines = ""
   for piece in script.chunks(piece_size).map(piece => some(piece)) + [none] {
     found.feed(edit nodes, piece, (hit, spelling) => {
       lines.add(line_for(hit, if flags.loose { spelling } else { none }))
@@ -43,7 +43,7 @@ test "a finder reports what trying each term at each place would, however the sc
 test "a finder keeps only what the longest term could need, though the script is one line" {
   create_with(["a a", "a", "a a b"])
   var nodes = arena.open_to_read(location())
-  var found = Finder.new(Reading { loose: true, words: true, longest: true }, false), lines = 0
+  var found = Finder.new(ScanOptions { loose: true, words: true, longest: true }, false), lines = 0
   for _ in 0..1000 {
     found.feed(edit nodes, "A ".bytes, (_, _) => lines += 1)
     expect found.recent.size <= 5

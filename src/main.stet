@@ -6,7 +6,7 @@ import ./arena { Arena }
 import ./audit
 import ./edits { Term }
 import ./encoding
-import ./finder { Finder, Reading }
+import ./finder { Finder, ScanOptions }
 import ./journal
 import ./pager { CacheSize, Location }
 import ./scan { Hit, Scanner }
@@ -60,13 +60,13 @@ data Options {
 }
 
 type Command =
-  | create                                  // make an empty glossary
-  | add(terms: List<Text>, TermFile)        // add terms, in one commit
-  | remove(terms: List<Term>, TermFile)     // remove terms, in one commit
-  | scan(script: cli.FileOrDash?, Reading)  // print each term in a script, or in standard input
-  | list                                    // print every term
-  | check                                   // verify every page and every link
-  | stats                                   // print the glossary's size
+  | create                                      // make an empty glossary
+  | add(terms: List<Text>, TermFile)            // add terms, in one commit
+  | remove(terms: List<Term>, TermFile)         // remove terms, in one commit
+  | scan(script: cli.FileOrDash?, ScanOptions)  // print each term in a script, or in standard input
+  | list                                        // print every term
+  | check                                       // verify every page and every link
+  | stats                                       // print the glossary's size
 
 data TermFile {
   // also take a term from each line of this file, up to its first tab
@@ -183,21 +183,21 @@ fn print_exact(
   )
 }
 
-fn print_by_reading(
+fn print_by_options(
   edit nodes: Arena,
   edit input: io.Reader,
   edit checker: encoding.Checker,
   has_byte_order_mark: Bool,
-  reading: Reading,
+  options: ScanOptions,
 ) {
-  var found = Finder.new(reading, has_byte_order_mark), row = List<u8>()
+  var found = Finder.new(options, has_byte_order_mark), row = List<u8>()
   io.with_stdout(
     print => loop {
       piece = input.next()
       if piece is some(bytes) { checker.feed(bytes) }
       found.feed(edit nodes, piece, (hit, spelling) => {
         start_row(edit row, hit)
-        if reading.loose { row.extend("\t{spelling}") }
+        if options.loose { row.extend("\t{spelling}") }
         row.push('\n')
         print(row)
       })
@@ -217,7 +217,7 @@ fn begins_with(edit input: io.Reader, mark: [u8]) -> Bool {
   true
 }
 
-fn scan_script(location: Location, script: Path?, reading: Reading) {
+fn scan_script(location: Location, script: Path?, options: ScanOptions) {
   var input = io.reader_or_stdin(script)
 
   // No term would be found in it, and the script would seem to have passed.
@@ -227,10 +227,10 @@ fn scan_script(location: Location, script: Path?, reading: Reading) {
 
   has_byte_order_mark = begins_with(edit input, "\u{feff}")
   var nodes = arena.open_to_read(location), checker = encoding.Checker.new()
-  if reading == Reading {} {
+  if options == ScanOptions {} {
     print_exact(edit nodes, edit input, edit checker, has_byte_order_mark)
   } else {
-    print_by_reading(edit nodes, edit input, edit checker, has_byte_order_mark, reading)
+    print_by_options(edit nodes, edit input, edit checker, has_byte_order_mark, options)
   }
 
   // This comes last, so that every occurrence is printed and any other failure is the one reported.
@@ -270,7 +270,7 @@ fn run(options: Options) {
     :create => arena.create(location.folder)
     :add(terms, more) => add_terms(location, gather_terms(terms, more, term_text.reason_not_to_add))
     :remove(terms, more) => remove_terms(location, gather_terms(terms, more, _ => none))
-    :scan(script, reading) => scan_script(location, script?.path(), reading)
+    :scan(script, wanted) => scan_script(location, script?.path(), wanted)
     :list => list_terms(location)
     :check => check(location)
     :stats => print_stats(location)
