@@ -1,6 +1,5 @@
 // Splitting a script into characters, as it arrives in pieces of any size.
-
-const max_character_bytes = 4
+import ./script_bytes { Columns, max_character_bytes, starts_character }
 
 // A character of the script, or none for one byte that isn't part of any. Its position is counted
 // as a hit's is.
@@ -12,7 +11,7 @@ pub type Decoder {
   pub readonly has_ended: Bool = false,
   pub readonly offset: Int = 0,  // of the next unit
   line: Int = 1,
-  column: Int,  // of the latest character
+  columns: Columns,
 
   pub readonly script: ProofOnly<List<u8>> = proof_only([]),  // all that it has been fed
 }
@@ -20,11 +19,10 @@ pub type Decoder {
   claim @buffer[@used..] == @script[@offset..]
   claim @line == 1 + @script[..@offset].count(byte => byte == '\n')
 
-// A byte-order mark is a character like any other, but editors don't give it a column.
 pub fn Decoder.new(has_byte_order_mark: Bool) -> Decoder {
   claim result.script.is_empty() and not result.has_ended
 
-  Decoder { column: if has_byte_order_mark { -1 } else { 0 } }
+  Decoder { columns: Columns.new(has_byte_order_mark) }
 }
 
 pub fn Decoder.feed(edit self, piece: [u8]) {
@@ -66,21 +64,20 @@ pub fn Decoder.next(edit self) -> Unit? {
   decoded = rest.decode_char(0)
   if decoded is none and not @has_ended and may_be_cut_off(rest) { return none }
 
-  @column += Int(not continues_character(first))
-  unit = Unit { character: decoded?.0, line: @line, column: max(@column, 1), offset: @offset }
+  @columns.add(first)
+  column = @columns.start_of_last(1)
+  unit = Unit { character: decoded?.0, line: @line, column, offset: @offset }
   size = decoded?.1 else 1
   @used += size
   @offset += size
   if first == '\n' {
     @line += 1
-    @column = 0
+    @columns.start_line()
   }
 
   unit
 }
 
-fn continues_character(byte: u8) -> Bool { (byte & 0xc0) == 0x80 }
-
 fn may_be_cut_off(bytes: [u8]) -> Bool {
-  bytes.size < max_character_bytes and bytes[1..].all(continues_character)
+  bytes.size < max_character_bytes and not bytes[1..].any(starts_character)
 }

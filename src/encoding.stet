@@ -1,6 +1,5 @@
 // Checking that a script is plain UTF-8, as it arrives in pieces of any size.
-
-const max_character_bytes = 4
+import ./script_bytes { max_character_bytes }
 
 // Where a script stops being plain. Lines count from 1, and the offset counts bytes from 0.
 pub data Flaw { line: Int, offset: Int }

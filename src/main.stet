@@ -10,6 +10,7 @@ import ./finder { Finder, ScanOptions }
 import ./journal
 import ./pager { CacheSize, Location }
 import ./scan { Hit, Scanner }
+import ./script_bytes { byte_order_mark, utf16_byte_order_marks }
 import ./term_text
 import ./tree
 
@@ -221,11 +222,11 @@ fn scan_script(location: Location, script: Path?, options: ScanOptions) {
   var input = io.reader_or_stdin(script)
 
   // No term would be found in it, and the script would seem to have passed.
-  if begins_with(edit input, [0xff, 0xfe]) or begins_with(edit input, [0xfe, 0xff]) {
+  if utf16_byte_order_marks.any(mark => begins_with(edit input, mark)) {
     fail BadInput { problem: "the script is in UTF-16, so convert it to UTF-8" }
   }
 
-  has_byte_order_mark = begins_with(edit input, "\u{feff}")
+  has_byte_order_mark = begins_with(edit input, byte_order_mark)
   var nodes = arena.open_to_read(location), checker = encoding.Checker.new()
   if options == ScanOptions {} {
     print_exact(edit nodes, edit input, edit checker, has_byte_order_mark)

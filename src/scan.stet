@@ -6,6 +6,7 @@ import ./page { Damaged }
 import ./proofs/endings
 import ./proofs/searches { is_search_down_to }
 import ./rules { Occurrence, ends_with, is_longest_ending, is_search }
+import ./script_bytes { Columns, starts_character }
 import ./tree { Entry, is_current }
 
 // One occurrence, by where it starts. Lines and columns count from 1, and columns count characters.
@@ -17,7 +18,7 @@ pub type Scanner {
   recent: List<u8> = [],  // the state's string, so that a term can be reported across two pieces
   offset: Int = 0,
   line: Int = 1,
-  column: Int,  // of the latest character
+  columns: Columns,
 
   pub readonly script: ProofOnly<List<u8>> = proof_only([]),  // all that it has been fed
   pub readonly reported: ProofOnly<List<Occurrence>> = proof_only([]),
@@ -37,17 +38,14 @@ spec fn Scanner.has_reached(self, arena: Arena, end: Int) -> Bool {
     and ends_with(@script, @recent[..end])
 }
 
-// A byte-order mark is scanned like any other bytes, but editors don't give it a column.
 pub fn Scanner.new(edit arena: Arena, has_byte_order_mark: Bool = false) -> Scanner {
   claim arena.has_only_read(old arena)
   claim if succeeds { result.script.is_empty() }
   claim if succeeds and arena.reads_agree and arena.is_machine() { result.is_exact(arena) }
 
   proof if arena.is_machine() { searches.empty_script(arena.shape(), arena.marks) }
-  Scanner { state: tree.entry(edit arena, root), column: if has_byte_order_mark { -1 } else { 0 } }
+  Scanner { state: tree.entry(edit arena, root), columns: Columns.new(has_byte_order_mark) }
 }
-
-fn starts_character(byte: u8) -> Bool { (byte & 0xc0) != 0x80 }
 
 // Reports the occurrences that end in this piece: in the order that they end, and longest first.
 pub fn Scanner.feed<E>(edit self, edit arena: Arena, piece: [u8], report: fn(Hit) fails E) {
@@ -148,10 +146,10 @@ inline fn Scanner.pass_on<E>(edit self, end: Int, found: Entry, report: fn(Hit) 
 fn Scanner.count(edit self, byte: u8) {
   @script = proof_only(@script + [byte])
   @offset += 1
-  @column += Int(starts_character(byte))
+  @columns.add(byte)
   if byte == '\n' {
     @line += 1
-    @column = 0
+    @columns.start_line()
   }
 }
 
@@ -160,8 +158,6 @@ fn Scanner.hit(self, end: Int, found: Entry) -> Hit {
   from self
 
   term = @recent[end - found.node.depth..end]
-
-  // A term may begin with the script's byte-order mark, which comes before the first column.
-  column = max(@column - term.count(starts_character) + 1, 1)
+  column = @columns.start_of_last(term.count(starts_character))
   Hit { term, line: @line, column, offset: @offset - term.size }
 }

@@ -1,6 +1,5 @@
 // How terms are written in a file of terms, and which ones can be added.
-
-const byte_order_mark = "\u{feff}"
+import ./script_bytes { byte_order_mark }
 
 // The term's text in a line, or none if the line is skipped. A spreadsheet's export has other
 // columns after a tab.
