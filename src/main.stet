@@ -4,11 +4,12 @@ import io
 import system
 import ./arena { Arena }
 import ./audit
+import ./command_line { BadInput, Options, TermFile }
 import ./edits { Term }
 import ./encoding
 import ./finder { Finder, ScanOptions }
 import ./journal
-import ./pager { CacheSize, Location }
+import ./pager { Location }
 import ./scan { Hit, Scanner }
 import ./script_bytes { byte_order_mark, utf16_byte_order_marks }
 import ./term_text
@@ -52,36 +53,6 @@ claim never uses files except [
 
 // If a lock's wait has no limit, the library soon tells the user to end the command that has it.
 claim before io.Folder.lock(_, wait, _) { wait != forever }
-
-// Keeps a glossary in a folder, and finds its terms in scripts.
-data Options {
-  folder: cli.File,
-  cache_pages: CacheSize = 262144,  // how many 4 KiB pages to keep in memory
-  command: Command,
-}
-
-type Command =
-  | create                                      // make an empty glossary
-  | add(terms: List<Text>, TermFile)            // add terms, in one commit
-  | remove(terms: List<Term>, TermFile)         // remove terms, in one commit
-  | scan(script: cli.FileOrDash?, ScanOptions)  // print each term in a script, or in standard input
-  | list                                        // print every term
-  | check                                       // verify every page and every link
-  | stats                                       // print the glossary's size
-
-data TermFile {
-  // also take a term from each line of this file, up to its first tab
-  file: cli.FileOrDash?,
-}
-
-Options is cli.Cli {
-  folder as "FOLDER", cache_pages as "--cache-pages N", command as "COMMAND"
-}
-
-TermFile is cli.Cli { file as "--from FILE" }
-
-// The command line or its input is wrong, so nothing was changed.
-data BadInput { problem: Text }
 
 // An argument arrives with any bytes that aren't UTF-8 escaped, so this undoes that.
 fn as_typed(named: [Text], reason_to_refuse: fn(Str) -> Str?) -> List<Term> {
@@ -278,24 +249,8 @@ fn run(options: Options) {
   }
 }
 
-// Any option that's given twice is refused, but `reject_repeats` only covers those with a value.
-fn read_options() -> Options {
-  options = cli.read<Options>("glossary", reject_repeats: true)
-  if options.command is not :scan(_, _) { return options }
-
-  var flags = Set<Text>()
-  for argument in Env.args() {
-    if argument == "--" { break }
-    if argument.starts_with("--") and not flags.add("{argument}") {
-      fail cli.invalid("glossary", "{system.unquoted_line(argument)} was given twice")
-    }
-  }
-
-  options
-}
-
 pub fn main() -> u8 {
-  options = read_options() catch e { return cli.report(e) }
+  options = command_line.read() catch e { return cli.report(e) }
   run(options) catch e {
     return match e {
       BadInput(bad) => io.report(2, "glossary: {system.unquoted_line(bad.problem)}")
