@@ -5,13 +5,14 @@ import system
 import ./arena { Arena }
 import ./audit
 import ./command_line { BadInput, Options, TermFile }
-import ./edits { Term }
+import ./edits
 import ./encoding
 import ./finder { Finder, ScanOptions }
 import ./journal
 import ./pager { Location }
 import ./scan { Hit, Scanner }
 import ./script_bytes { byte_order_mark, utf16_byte_order_marks }
+import ./term_input
 import ./term_text
 import ./tree
 
@@ -54,79 +55,35 @@ claim never uses files except [
 // If a lock's wait has no limit, the library soon tells the user to end the command that has it.
 claim before io.Folder.lock(_, wait, _) { wait != forever }
 
-// An argument arrives with any bytes that aren't UTF-8 escaped, so this undoes that.
-fn as_typed(named: [Text], reason_to_refuse: fn(Str) -> Str?) -> List<Term> {
-  var terms = List<Term>()
-  for index, argument in named {
-    text = system.raw_name_bytes(argument).into_text()
-      else fail BadInput { problem: "term {index + 1} isn't UTF-8" }
-    term = Term.of(text)
-      else fail BadInput { problem: "term {index + 1} can't be empty or have a line break" }
-    if reason_to_refuse(term) is some(reason) {
-      fail BadInput { problem: "term {index + 1} {reason}" }
-    }
-
-    terms.push(term)
-  }
-
-  terms
-}
-
-// Reads all the terms before the glossary is locked, so they can be piped from another command on
-// it.
-fn gather_terms(named: [Text], more: TermFile, reason_to_refuse: fn(Str) -> Str?) -> List<Term> {
-  var terms = as_typed(named, reason_to_refuse)
-  file = more.file else {
-    if terms.is_empty() {
-      fail BadInput { problem: "name some terms, or a file with --from" }
-    }
-
-    return terms
-  }
-
-  var line_number = 0
-  io.reader_or_stdin(file.path()).each_line(line => {
-    line_number += 1
-    whole = line.utf8() else fail BadInput { problem: "line {line_number} isn't UTF-8" }
-    if term_text.has_stray_return(whole) {
-      fail BadInput { problem: "line {line_number} has a carriage return inside it" }
-    }
-
-    if term_text.is_misquoted(whole) {
-      fail BadInput {
-        problem: "line {line_number} has a quoted cell that can't be read as it stands",
-      }
-    }
-
-    text = term_text.in_line(whole) else return
-    term = Term(text)
-    if reason_to_refuse(term) is some(reason) {
-      fail BadInput { problem: "line {line_number} {reason}" }
-    }
-
-    terms.push(term)
-  })
-
-  terms
-}
-
 // Unlike Console.print, this fails if the line can't be written.
 fn print_line(line: Str) { io.with_stdout(print => print("{line}\n")) }
 
-fn add_terms(location: Location, terms: [Term]) {
-  var tally = edits.Tally {}
-  arena.transact(location, (edit nodes) => tally = edits.add(edit nodes, terms))
-  print_line(
-    "terms added {tally.terms}, already there {terms.size - tally.terms}, nodes made {tally.nodes}, links redirected {tally.redirected}"
-  )
+// The two edits, and the words in which their summaries differ.
+table Edit | done: Str | not_done: Str   | done_to_nodes: Str {
+  add      | "added"   | "already there" | "made"
+  remove   | "removed" | "not there"     | "freed"
 }
 
-fn remove_terms(location: Location, terms: [Term]) {
+fn Edit.reason_to_refuse(self, term: Str) -> Str? {
+  match self {
+    :add => term_text.reason_not_to_add(term)
+    :remove => none
+  }
+}
+
+// It reads all the terms before it locks the glossary, so they can be piped from another command on
+// it.
+fn Edit.run(self, location: Location, named: [Text], more: TermFile) {
+  terms = term_input.gather(named, more, term => @reason_to_refuse(term))
   var tally = edits.Tally {}
-  arena.transact(location, (edit nodes) => tally = edits.remove(edit nodes, terms))
-  print_line(
-    "terms removed {tally.terms}, not there {terms.size - tally.terms}, nodes freed {tally.nodes}, links redirected {tally.redirected}"
-  )
+  arena.transact(location, (edit nodes) => tally = match self {
+    :add => edits.add(edit nodes, terms)
+    :remove => edits.remove(edit nodes, terms)
+  })
+
+  of_terms = "terms {@done} {tally.terms}, {@not_done} {terms.size - tally.terms}"
+  of_nodes = "nodes {@done_to_nodes} {tally.nodes}, links redirected {tally.redirected}"
+  print_line("{of_terms}, {of_nodes}")
 }
 
 // Fills a row with the fields that every scan prints.
@@ -240,8 +197,8 @@ fn run(options: Options) {
   location = Location { folder: options.folder.path(), cache_pages: options.cache_pages }
   match options.command {
     :create => arena.create(location.folder)
-    :add(terms, more) => add_terms(location, gather_terms(terms, more, term_text.reason_not_to_add))
-    :remove(terms, more) => remove_terms(location, gather_terms(terms, more, _ => none))
+    :add(terms, more) => Edit.add.run(location, terms, more)
+    :remove(terms, more) => Edit.remove.run(location, terms, more)
     :scan(script, wanted) => scan_script(location, script?.path(), wanted)
     :list => list_terms(location)
     :check => check(location)

@@ -1,25 +1,48 @@
-// How terms are written in a file of terms, and which ones can be added.
+// How terms are written on the command line and in a file of terms, and which ones can be added.
+//
+// A line that has a tab is a *row* of a spreadsheet's export, and its *cells* lie between its tabs.
+import system
+import ./edits { Term }
 import ./script_bytes { byte_order_mark }
 
-// The term's text in a line, or none if the line is skipped. A spreadsheet's export has other
-// columns after a tab.
-pub fn in_line(line: Str) -> Str? {
-  claim if not line.has('\t') { result == in_column(line) }
+// Why an argument or a line refuses the edit, in words that can follow "term 2" or "line 3".
+pub data Refusal { reason: Text }
+
+// An argument arrives with any bytes that aren't UTF-8 escaped, so this undoes that.
+pub fn read_argument(argument: Str) -> Term {
+  text = system.raw_name_bytes(argument).into_text() else fail Refusal { reason: "isn't UTF-8" }
+  Term.of(text) else fail Refusal { reason: "can't be empty or have a line break" }
+}
+
+// The term in a line that has lost its ending, or none if the line is skipped.
+pub fn read_line(bytes: [u8]) -> Term? {
+  line = bytes.utf8() else fail Refusal { reason: "isn't UTF-8" }
+  if has_stray_return(line) { fail Refusal { reason: "has a carriage return inside it" } }
+  if is_misquoted(line) {
+    fail Refusal { reason: "has a quoted cell that can't be read as it stands" }
+  }
+
+  Term(try in_line(line))
+}
+
+// The text of a line's term, which is in its first cell, or none if the line is skipped.
+fn in_line(line: Str) -> Str? {
+  claim if not line.has('\t') { result == in_cell(line) }
   claim if result is some(text) {
     not text.has('\t') and not text.starts_with(byte_order_mark) and not text.is_blank()
   }
 
-  (first_column, _) = line.cut('\t')
-  in_column(first_column)
+  (first_cell, _) = line.cut('\t')
+  in_cell(first_cell)
 }
 
-fn in_column(column: Str) -> Str? {
-  claim if not column.starts_with(byte_order_mark) and not column.is_blank() { result == column }
+fn in_cell(cell: Str) -> Str? {
+  claim if not cell.starts_with(byte_order_mark) and not cell.is_blank() { result == cell }
   claim if result is some(text) {
-    column.ends_with(text) and not text.starts_with(byte_order_mark) and not text.is_blank()
+    cell.ends_with(text) and not text.starts_with(byte_order_mark) and not text.is_blank()
   }
 
-  text = without_marks(column)
+  text = without_marks(cell)
   if text.is_blank() { none } else { text }
 }
 
@@ -33,15 +56,15 @@ fn without_marks(line: Str) -> Str {
   text
 }
 
-// Whether a line is refused for a carriage return, which may hide another row in any column. A
+// Whether a line is refused for a carriage return, which may hide another row in any cell. A
 // blank line with no tab is just skipped.
-pub fn has_stray_return(line: Str) -> Bool {
+fn has_stray_return(line: Str) -> Bool {
   line.has('\r') and (line.has('\t') or in_line(line) is not none)
 }
 
 // Whether a row is refused for what may be a spreadsheet's quoting. A cell that's left open would
 // go on in what's taken for another cell or row, and doubled quotes would end up in the term.
-pub fn is_misquoted(line: Str) -> Bool {
+fn is_misquoted(line: Str) -> Bool {
   claim if result { line.has('\t') }
 
   row = without_marks(line)
@@ -65,15 +88,15 @@ pub proof fn added_terms_read_back(term: Str) {
   claim if reason_not_to_add(term) is none { in_line(term) == term and not is_misquoted(term) }
 }
 
-// A row gives the same term as its first column alone, or both are skipped.
-pub proof fn later_columns_are_ignored(row: Str, first_column: Str) {
-  require not first_column.has('\t')
-  require row.starts_with(first_column) and row.get(first_column.size) == '\t'
+// A row gives the same term as its first cell alone, or both are skipped.
+pub proof fn later_cells_are_ignored(row: Str, first_cell: Str) {
+  require not first_cell.has('\t')
+  require row.starts_with(first_cell) and row.get(first_cell.size) == '\t'
 
-  claim in_line(row) == in_line(first_column)
+  claim in_line(row) == in_line(first_cell)
 
-  // If the row isn't refused for a carriage return, nor is that column.
-  claim if not has_stray_return(row) { not has_stray_return(first_column) }
+  // If the row isn't refused for a carriage return, nor is that cell.
+  claim if not has_stray_return(row) { not has_stray_return(first_cell) }
 }
 
 // A line that isn't refused gives text that's fit to be a Term.
