@@ -6,12 +6,9 @@ import ./arena { Arena }
 import ./audit
 import ./command_line { BadInput, Options, TermFile }
 import ./edits
-import ./encoding
-import ./finder { Finder, ScanOptions }
 import ./journal
 import ./pager { Location }
-import ./scan { Hit, Scanner }
-import ./script_bytes { byte_order_mark, utf16_byte_order_marks }
+import ./scan_command
 import ./term_input
 import ./term_text
 import ./tree
@@ -86,90 +83,6 @@ fn Edit.run(self, location: Location, named: [Text], more: TermFile) {
   print_line("{of_terms}, {of_nodes}")
 }
 
-// Fills a row with the fields that every scan prints.
-inline fn start_row(edit row: List<u8>, hit: Hit) {
-  row.clear()
-  row.extend("{hit.line}:{hit.column}\t{hit.offset}\t")
-  row.extend(hit.term)
-}
-
-fn print_exact(
-  edit nodes: Arena,
-  edit input: io.Reader,
-  edit checker: encoding.Checker,
-  has_byte_order_mark: Bool,
-) {
-  var scanner = Scanner.new(edit nodes, has_byte_order_mark), row = List<u8>()
-  io.with_stdout(
-    print => while input.next() is some(piece) {
-      checker.feed(piece)
-      scanner.feed(edit nodes, piece, hit => {
-        start_row(edit row, hit)
-        row.push('\n')
-        print(row)
-      })
-    }
-  )
-}
-
-fn print_by_options(
-  edit nodes: Arena,
-  edit input: io.Reader,
-  edit checker: encoding.Checker,
-  has_byte_order_mark: Bool,
-  options: ScanOptions,
-) {
-  var found = Finder.new(options, has_byte_order_mark), row = List<u8>()
-  io.with_stdout(
-    print => loop {
-      piece = input.next()
-      if piece is some(bytes) { checker.feed(bytes) }
-      found.feed(edit nodes, piece, (hit, spelling) => {
-        start_row(edit row, hit)
-        if options.loose { row.extend("\t{spelling}") }
-        row.push('\n')
-        print(row)
-      })
-
-      if piece is none { break }
-    }
-  )
-}
-
-// Reads no further than the first byte that differs, since the writer may be waiting for an answer.
-fn begins_with(edit input: io.Reader, mark: [u8]) -> Bool {
-  for at, byte in mark {
-    _ = input.fill(at + 1)
-    if input.buffered().get(at) != byte { return false }
-  }
-
-  true
-}
-
-fn scan_script(location: Location, script: Path?, options: ScanOptions) {
-  var input = io.reader_or_stdin(script)
-
-  // No term would be found in it, and the script would seem to have passed.
-  if utf16_byte_order_marks.any(mark => begins_with(edit input, mark)) {
-    fail BadInput { problem: "the script is in UTF-16, so convert it to UTF-8" }
-  }
-
-  has_byte_order_mark = begins_with(edit input, byte_order_mark)
-  var nodes = arena.open_to_read(location), checker = encoding.Checker.new()
-  if options == ScanOptions {} {
-    print_exact(edit nodes, edit input, edit checker, has_byte_order_mark)
-  } else {
-    print_by_options(edit nodes, edit input, edit checker, has_byte_order_mark, options)
-  }
-
-  // This comes last, so that every occurrence is printed and any other failure is the one reported.
-  if checker.first_flaw() is some(flaw) {
-    fail BadInput {
-      problem: "line {flaw.line}, offset {flaw.offset}: the script isn't plain UTF-8, so terms may have been missed",
-    }
-  }
-}
-
 fn list_terms(location: Location) {
   var nodes = arena.open_to_read(location)
   io.with_stdout(print => tree.each_term(edit nodes, term => {
@@ -199,7 +112,7 @@ fn run(options: Options) {
     :create => arena.create(location.folder)
     :add(terms, more) => Edit.add.run(location, terms, more)
     :remove(terms, more) => Edit.remove.run(location, terms, more)
-    :scan(script, wanted) => scan_script(location, script?.path(), wanted)
+    :scan(script, wanted) => scan_command.run(location, script?.path(), wanted)
     :list => list_terms(location)
     :check => check(location)
     :stats => print_stats(location)
