@@ -44,6 +44,18 @@ test "a checkpoint moves a committed edit into the page file" {
   expect io.list_names("g") == ["pages"]
 }
 
+// Journals that were left on a disk depend on this layout.
+test "an end mark's bytes" {
+  var draft = draft_edit()
+  (draft.old_page_count, draft.old_version) = (5, 0x0a0b_0c0d)
+  draft.commit(folder())
+
+  mark = io.read("g/glossary.journal")[2 * page_size..]
+  expect sealed_number(mark) == 0xffff_ffff
+  expect mark[..16].load_le32s(word => word) == [2, 5, 0x0a0b_0c0d, 1]
+  expect mark[16..page_size - 8].all(byte => byte == 0)
+}
+
 test "a checkpoint that lost power is finished by the next one" {
   draft_edit().commit(folder())
   Disk.power_loss_after = each(0..8)
