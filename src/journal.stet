@@ -15,11 +15,45 @@ import ./page {
 }
 
 // The end mark is a page with a number that no real page has.
-const end_mark: PageNumber = 0xffff_ffff
+const end_mark_number: PageNumber = 0xffff_ffff
 
-// The first journals recorded no version, and have zeros in its place. A real version may be 0 too,
-// so the end mark now has this after it.
-const has_version = 1
+data EndMark {
+  page_count: u32,  // of the pages before it in the journal
+  old_page_count: u32,
+  old_version: u32?,  // the program's first release recorded none
+}
+
+// Where its fields are. Each has four bytes, and the rest of the payload is zeros.
+const page_count_at = 0
+const old_page_count_at = 4
+const old_version_at = 8
+
+// This field is 1 if a version is recorded, which tells a version of 0 from none. Earlier releases
+// left it as 0, so any other version counts without it.
+const version_flag_at = 12
+
+fn EndMark.encode(self) -> List<u8> {
+  claim result.size == page_size and decode_end_mark(result) == self
+
+  var page = blank_page()
+  page.store_le32(page_count_at, @page_count)
+  page.store_le32(old_page_count_at, @old_page_count)
+  page.store_le32(old_version_at, @old_version else 0)
+  page.store_le32(version_flag_at, u32(@old_version is not none))
+  page
+}
+
+fn decode_end_mark(page: [u8]) -> EndMark {
+  require page.size == page_size
+
+  version = page.load_le32(old_version_at)
+  has_version = version != 0 or page.load_le32(version_flag_at) == 1
+  EndMark {
+    page_count: page.load_le32(page_count_at),
+    old_page_count: page.load_le32(old_page_count_at),
+    old_version: if has_version { version } else { none },
+  }
+}
 
 // A draft, or a committed journal.
 pub type Journal {
@@ -43,7 +77,7 @@ pub fn discard_draft(folder: io.Folder) { folder.remove(draft_name, durable: fal
 
 // Seals a page and puts it in the draft, in place of any earlier version.
 pub fn Journal.write(edit self, number: PageNumber, edit page: [u8]) {
-  require page.size == page_size, number != end_mark
+  require page.size == page_size, number != end_mark_number
 
   next = u32(@positions.size)
   position = @positions.get_or_insert(number, next)
@@ -90,12 +124,13 @@ pub fn Journal.commit(take self, folder: io.Folder) {
   claim if succeeds { io.Folder.rename(durable: true) returned _ }
 
   count = u32(@positions.size)
-  var mark = blank_page()
-  mark.store_le32(0, count)
-  mark.store_le32(4, @old_page_count)
-  mark.store_le32(8, @old_version)
-  mark.store_le32(12, has_version)
-  seal(edit mark, end_mark)
+  var mark = EndMark {
+    page_count: count,
+    old_page_count: @old_page_count,
+    old_version: @old_version,
+  }.encode()
+
+  seal(edit mark, end_mark_number)
   @file.write_at(offset_of(count), mark)
   @file.sync()
   (take @file).close()
@@ -104,7 +139,7 @@ pub fn Journal.commit(take self, folder: io.Folder) {
 
 spec fn lists_all_read(positions: Map<PageNumber, u32>) -> Bool {
   every read_sealed(_, position, _) returned sealed {
-    sealed is some(number) and (number == end_mark or positions.get(number) == position)
+    sealed is some(number) and (number == end_mark_number or positions.get(number) == position)
   }
 }
 
@@ -120,7 +155,7 @@ pub fn open(folder: io.Folder) -> Journal? {
   // It lists every page before the end mark, each by the number that it was sealed with.
   claim if succeeds and result is some(found) {
     lists_all_read(found.positions) and any read_sealed(_, position, _) returned number {
-      number == end_mark and position == found.positions.size
+      number == end_mark_number and position == found.positions.size
     }
   }
 
@@ -135,7 +170,7 @@ pub fn open(folder: io.Folder) -> Journal? {
     position = u32(positions.size)
     number = read_sealed(file, position, edit page)
       else fail Damaged { problem: "the journal is cut short or fails its checksum" }
-    if number == end_mark { break }
+    if number == end_mark_number { break }
     if positions.has(number) {
       fail Damaged { problem: "the journal has page {number} twice" }
     }
@@ -143,18 +178,16 @@ pub fn open(folder: io.Folder) -> Journal? {
     positions[number] = position
   }
 
-  if Int(page.load_le32(0)) != positions.size {
+  mark = decode_end_mark(page)
+  if Int(mark.page_count) != positions.size {
     fail Damaged { problem: "the journal's end mark doesn't match its pages" }
   }
 
-  old_version = page.load_le32(8)
-  if old_version == 0 and page.load_le32(12) != has_version {
-    fail Damaged {
-      problem: "{journal_name} doesn't record which page file it's for. Finish its edit with the version of this program that began it, or remove the journal if you restored a backup",
-    }
+  old_version = mark.old_version else fail Damaged {
+    problem: "{journal_name} doesn't record which page file it's for. Finish its edit with the version of this program that began it, or remove the journal if you restored a backup",
   }
 
-  Journal { file, positions, old_page_count: page.load_le32(4), old_version }
+  Journal { file, positions, old_page_count: mark.old_page_count, old_version }
 }
 
 // Fails unless page 0 shows that the page file is the version from before this edit, or that the
