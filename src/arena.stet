@@ -10,10 +10,10 @@ import ./pager { Location, Pager }
 import ./rules
 
 const slots_per_page = payload_size / slot_size
-const magic = "glossary 1\n"  // The number is the version of the pages' layout.
+const magic = "glossary 1\n"  // The number changes with the pages' layout.
 
-// Page 0 ends with bytes that each edit draws afresh, so that a journal can tell any two versions
-// apart, even if their headers are the same.
+// Page 0 ends with a *stamp*: random bytes that each edit draws afresh, so that a journal can tell
+// any two versions of the page file apart, even if their headers are the same.
 const stamp_size = 8
 const stamp_at = payload_size - stamp_size
 

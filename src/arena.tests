@@ -80,7 +80,7 @@ test "the largest header is saved and read back" {
   expect open_to_read(location(one_page)).header == Header { root_followers: followers }
 }
 
-test "a glossary in another version's layout is refused" {
+test "a glossary in another release's layout is refused" {
   create("g")
   var pages = pager.open_to_edit(location(one_page))
   pages.write(0, (edit page) => page[magic.size - 2] += 1)

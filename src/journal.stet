@@ -1,17 +1,18 @@
 // The redo journal, which makes an edit of many pages all or nothing.
 //
-// An edit writes the new versions of its pages to a draft. To commit, it adds an end mark, syncs
-// the draft and renames it to be the journal. A checkpoint then copies those pages into the page
-// file, and removes the journal. So a draft means nothing after a crash, and a journal is always
-// whole: one that isn't has been damaged, and is reported instead of dropped.
+// An edit writes a copy of each page that it changes to a draft. To commit, it adds an end mark,
+// syncs the draft and renames it to be the journal. A checkpoint then copies those pages into the
+// page file, and removes the journal. So a draft means nothing after a crash, and a journal is
+// always whole: one that isn't has been damaged, and is reported instead of dropped.
 //
-// A journal only makes sense with the version of the page file that it was written for, and a
-// restored backup may be another. A version is known by the checksum of its page 0, so each edit
-// has to make that page unlike any other version's.
+// A *version* is one state of the whole page file, and each edit makes a new one. A journal only
+// makes sense with the version that it was written for, and a restored backup may be another. A
+// version is known by the checksum of its page 0, so each edit has to make that page unlike any
+// other version's.
 import io
 import ./page {
-  Damaged, PageNumber, blank_page, checksum_of, offset_of, page_size, seal, sealed_number,
-  was_sealed_with,
+  Damaged, PageNumber, blank_page, checksum_of, offset_of, page_size, read_sealed, seal,
+  sealed_number, was_sealed_with,
 }
 
 // The end mark is a page with a number that no real page has.
@@ -58,7 +59,7 @@ fn decode_end_mark(page: [u8]) -> EndMark {
 // A draft, or a committed journal.
 pub type Journal {
   file: io.File,
-  positions: Map<PageNumber, u32>,  // where each page's latest version is in the file
+  positions: Map<PageNumber, u32>,  // where each page's copy is in the file
   old_page_count: u32,              // the size of the page file before this edit
   old_version: u32,                 // and its version then
 }
@@ -75,7 +76,7 @@ pub fn start_draft(folder: io.Folder, old_page_count: u32, old_version: u32) -> 
 
 pub fn discard_draft(folder: io.Folder) { folder.remove(draft_name, durable: false) }
 
-// Seals a page and puts it in the draft, in place of any earlier version.
+// Seals a page and puts it in the draft, in place of any earlier copy.
 pub fn Journal.write(edit self, number: PageNumber, edit page: [u8]) {
   require page.size == page_size, number != end_mark_number
 
@@ -85,7 +86,7 @@ pub fn Journal.write(edit self, number: PageNumber, edit page: [u8]) {
   @file.write_at(offset_of(position), page)
 }
 
-// Reads a page's new version, or returns false if the edit didn't change that page.
+// Reads the edit's copy of a page, or returns false if the edit didn't change that page.
 pub fn Journal.read(self, number: PageNumber, edit page: [u8]) -> Bool {
   claim if succeeds { result == @positions.has(number) }
   claim if succeeds and result { page.size == page_size and sealed_number(page) == number }
@@ -102,15 +103,6 @@ pub fn Journal.read(self, number: PageNumber, edit page: [u8]) -> Bool {
 pub fn Journal.page_count(self) -> u32 {
   highest = @positions.keys().max() else return @old_page_count
   max(@old_page_count, highest + 1)
-}
-
-// Reads the page at a position in a file. Returns its number, or none if it's cut short or damaged.
-pub fn read_sealed(file: io.File, position: u32, edit page: [u8]) -> PageNumber? {
-  require page.size == page_size
-  claim if succeeds and result is some(number) { sealed_number(page) == number }
-
-  if file.read_at(offset_of(position), edit page) < page_size { return none }
-  sealed_number(page)
 }
 
 // Makes a draft the journal. The rename is the moment at which the edit happens.

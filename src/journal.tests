@@ -25,7 +25,7 @@ fn recover() {
 
 fn first_bytes() -> List<u8> { io.read("g/pages").chunks(page_size).map(page => page[0]) }
 
-test "a draft reads back its latest version of a page, and changes nothing else" {
+test "a draft reads back its latest copy of a page, and changes nothing else" {
   draft = draft_edit()
   var page = blank_page()
   expect draft.read(1, edit page) and page[0] == 7

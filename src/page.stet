@@ -1,6 +1,7 @@
 // The unit of storage. A page is a payload, then its own number, then a checksum of both, so a page
 // that is torn, altered or written to the wrong place is noticed when it's read.
 import crc
+import io
 import system
 
 pub const page_size = 4096
@@ -30,7 +31,7 @@ pub fn offset_of(position: u32) -> Int {
   Int(position) * page_size
 }
 
-// Stamps a page with its number and its checksum, just before it's written.
+// Puts a page's number and its checksum in it, just before it's written.
 pub fn seal(edit page: [u8], number: PageNumber) {
   require page.size == page_size
   claim page[..payload_size] == (old page)[..payload_size]
@@ -54,6 +55,15 @@ pub fn sealed_number(page: [u8]) -> PageNumber? {
   page.load_le32(number_at)
 }
 
+// Reads the page at a position in a file. Returns its number, or none if it's cut short or damaged.
+pub fn read_sealed(file: io.File, position: u32, edit page: [u8]) -> PageNumber? {
+  require page.size == page_size
+  claim if succeeds and result is some(number) { sealed_number(page) == number }
+
+  if file.read_at(offset_of(position), edit page) < page_size { return none }
+  sealed_number(page)
+}
+
 // Whether a page was sealed with this checksum, even if it has been damaged since. It shows that
 // for as long as it has either the checksum or all the bytes that the checksum covers.
 pub fn was_sealed_with(page: [u8], checksum: u32) -> Bool {
@@ -65,7 +75,7 @@ pub fn was_sealed_with(page: [u8], checksum: u32) -> Bool {
   checksum == checksum_of(page) or checksum == crc.crc32c(0, page[..checksum_at])
 }
 
-// If a write stops at any byte, the page still shows that it's one of its two versions.
+// If a write stops at any byte, the page still shows either its old checksum or its new one.
 pub proof fn torn_pages_are_known(before: [u8], after: [u8], written: Int) {
   require before.size == page_size, sealed_number(before) is not none
   require after.size == page_size, sealed_number(after) is not none

@@ -6,7 +6,7 @@
 import io
 import system
 import ./journal { Journal, pages_name }
-import ./page { Damaged, PageNumber, checksum_of, page_size, seal, sealed_number }
+import ./page { Damaged, PageNumber, checksum_of, page_size, read_sealed, seal, sealed_number }
 
 pub type CacheSize = Int where 1 <= it < 1 << 32  // in pages
 
@@ -213,7 +213,7 @@ fn Pager.load(edit self, number: PageNumber) -> u32 {
   start = frame * page_size
   edit page = @memory[start..start + page_size]
   is_in_journal = @journal is some(newer) and newer.read(number, edit page)
-  if not is_in_journal and journal.read_sealed(@file, number, edit page) != number {
+  if not is_in_journal and read_sealed(@file, number, edit page) != number {
     fail Damaged { problem: "page {number} fails its checksum" }
   }
 

@@ -307,7 +307,7 @@ test "a journal that doesn't belong isn't let in by damage to page 0" {
   expect_refused(backup, each(later.journal, other.journal))
 }
 
-test "a backup that's restored beside a journal from the first version isn't mixed with it" {
+test "a backup that's restored beside a journal from the first release isn't mixed with it" {
   arena.create("g")
   backup = step_from(current_version(), ["ab", long_term]).after
   later = step_from(step_from(backup, [long_term]).after, ["a"])
