@@ -82,20 +82,22 @@ for count in [1, 2, 3]:
         assert scan("g", line, options) == search(terms_by_form, line, options), options
 assert scan("g", line[:100], ALL) == search(terms_by_form, line[:100], ALL)
 
-# One line of 10 MB. Once the caches are full, the memory stays as it is. Only Linux gives its peak.
+# One line of 19 MB, in batches of about 1 MB. Once the memory has settled, it stays as it is. That
+# takes two batches, or five on a development build. Only Linux gives its peak.
+BATCH_TERMS, SETTLING_BATCHES, WATCHED_BATCHES = 70_000, 7, 12
 with open("found", "wb") as found:
     child = subprocess.Popen([PROGRAM, "g", "scan", *ALL], stdin=subprocess.PIPE, stdout=found)
     start, peaks, size, count = time.monotonic(), [], 0, 0
-    while size < 10_000_000:
-        size += child.stdin.write("".join(term.upper() + ", " for term in rng.choices(ordered, k=70_000)).encode())
+    for _ in range(SETTLING_BATCHES + WATCHED_BATCHES):
+        size += child.stdin.write("".join(term.upper() + ", " for term in rng.choices(ordered, k=BATCH_TERMS)).encode())
         child.stdin.flush()
-        count += 70_000
+        count += BATCH_TERMS
         if os.path.exists("/proc/self/status"):
             peaks.append(peak_kilobytes(child.pid))
     child.stdin.close()
     assert child.wait() == 0
 print(f"{time.monotonic() - start:6.2f} s  g, {size:,} bytes, with peaks of {peaks} KB")
-assert not peaks or peaks[-1] < peaks[1] + 8000
+assert not peaks or peaks[-1] < peaks[SETTLING_BATCHES - 1] + 8000
 with open("found", "rb") as found:
     assert len({row.split(b"\t")[1] for row in found}) == count
 assert files_in("g") == saved
