@@ -49,10 +49,6 @@ fn add_one(edit arena: Arena, term: Term, edit tally: Tally) {
     }
   }
 
-  proof if before.is_sound() {
-    lemmas.linked_facts(before.shape(), before.lists(), before.marks)
-  }
-
   var at = tree.entry(edit arena, root)
   for size, letter in term.bytes {
     invariant if arena.reads_agree and before.is_sound() {

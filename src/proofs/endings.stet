@@ -68,6 +68,4 @@ pub proof fn longest_ending_grows(shape: Shape, text: [u8], from: NodeId, letter
   require shape.is_tree(), is_longest_ending(shape, text, from)
   require is_longest_ending(shape, shape.string(from) + [letter], to)
   claim is_longest_ending(shape, text + [letter], to)
-
-  endings_grow(shape, text, letter)
 }

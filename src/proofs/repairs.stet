@@ -228,7 +228,6 @@ pub proof fn linking_in(
   require marks.mark(leaf).shorter_term == old_marks.longest_term(fallback)
   claim is_linked(shape, after, marks)
 
-  unfold is_loose(shape, before, old_marks, leaf)
   prove fallbacks_are_right(shape, after, 1 << 32)
   prove is_right_shorter_term(shape, marks, leaf, marks.mark(leaf).shorter_term) by {
     endings.endings_nest(shape, shape.string(leaf), fallback)
@@ -263,6 +262,4 @@ pub proof fn linking_out(
   } by {
     if moved.has(id) { endings.endings_nest(shape, shape.string(id), leaf) }
   }
-
-  prove is_linked_without(shape, after, leaf)
 }
