@@ -18,8 +18,8 @@
    damaged. A page 0 that a crash tore is mended by its own journal.
 10. An export that isn't refused makes the same edit, with the same summary, as a file of its first
     column alone.
-11. A line with no tab is one whole term, quotes and all, once its ending and the byte-order marks at its
-    start are dropped. If it's then blank, it's skipped, even if it has a carriage return.
+11. A line with no tab is read as one whole term, quotes and all, once its ending and the byte-order
+    marks at its start are dropped. If it's then blank, it's skipped, even if it has a carriage return.
 12. Any term that `add` accepts is printed by `list` as a line that `--from` reads back as that same
     term, wherever the line is in the file.
 
@@ -31,19 +31,15 @@
   byte-order marks are dropped. A row whose first cell is blank is still refused for a flaw in another.
 - One bad term refuses the whole edit. The first is named, and the command line comes before the file.
 - Adding a term that's there, or removing one that isn't, is counted in the summary and succeeds.
-- If an older glossary has a term that's blank, begins with a mark or has a tab, `list | remove --from -`
-  leaves it. Its line names the term without that mark, and only as far as the tab.
 - `list` is in the order of the terms' bytes.
 
 **Scans**
-- A plain scan matches exact bytes, even inside a word. Case, accents and Unicode normalization all
-  count, so "Mana" doesn't find "mana".
 - A scan lists occurrences in the order that they end, and the longest first where they end together.
   Terms that match the same text are in the order of their bytes. It succeeds whether or not it finds
   any.
 - A position is where an occurrence starts in the script. Lines and columns count from 1, and offsets
   from 0. Only LF ends a line. A column counts code points, apart from a byte-order mark at the script's
-  start. An older glossary's term that begins with that mark is in column 1.
+  start.
 - A byte that isn't valid UTF-8 matches nothing, not even U+FFFD, and isn't a word character. It has a
   column, unless it's from 0x80 to 0xBF.
 - With any option, an occurrence may wait for more of its line: for the next character, and with
